@@ -1,0 +1,98 @@
+// A scrap of tape, and the things that can be done to one. Every position is a whole beat.
+
+pub const take_count = 5
+
+// What's on a scrap: a stretch of one take, which begins at the song's beat `first`. `chatter` has
+// an entry for each of its beats, which is true where the announcer talks.
+pub data Recording { take_number: Int, first: Int, chatter: List<Bool> }
+
+// How a scrap lies, in beats along the tape. Untrimmed, it would begin at `left`, and what's been
+// kept of it runs from `start` up to `end`.
+pub data Place {
+  left: Int,
+  start: Int,
+  end: Int,
+  is_backward: Bool = false,
+  is_on_tape: Bool = false,
+}
+
+// One beat of a scrap, as it passes the playback head. `beat` is where it was in the song.
+pub data Frame { take_number: Int, beat: Int, is_backward: Bool, has_chatter: Bool }
+
+// A slide says where the scrap should start. A move that would go too far goes as far as it can.
+pub type Move = slide(Int) | trim_start(Int) | trim_end(Int) | reverse | lay | lift
+
+pub data Scrap { recording: Recording, place: Place, tape_length: Int }
+  where place.fits(recording.chatter.size, tape_length)
+
+// At least one beat is kept, and what's kept is part of the scrap and within the tape.
+pub fn Place.fits(self, size: Int, tape_length: Int) -> Bool {
+  0 <= @start < @end <= tape_length and @end - size <= @left <= @start
+}
+
+pub fn Place.length(self) -> Int { @end - @start }
+
+pub fn Scrap.size(self) -> Int { @recording.chatter.size }
+
+// What the scrap has at this beat of the tape, even if that's been trimmed off.
+pub fn Scrap.untrimmed_frame_at(self, at: Int) -> Frame? {
+  if not (@place.left <= at < @place.left + @size()) { return none }
+  from_left = at - @place.left
+  index = if @place.is_backward { @size() - 1 - from_left } else { from_left }
+  Frame {
+    take_number: @recording.take_number,
+    beat: @recording.first + index,
+    is_backward: @place.is_backward,
+    has_chatter: @recording.chatter[index],
+  }
+}
+
+pub fn Scrap.frame_at(self, at: Int) -> Frame? {
+  claim (result is not none) == (@place.start <= at < @place.end)
+
+  if @place.start <= at < @place.end { @untrimmed_frame_at(at) } else { none }
+}
+
+pub fn Scrap.after(self, move: Move) -> Scrap {
+  // No move changes what was recorded.
+  claim result.recording == @recording and result.tape_length == @tape_length
+
+  Scrap { ..self, place: @place_after(move) }
+}
+
+fn Scrap.place_after(self, move: Move) -> Place {
+  Place { left, start, end, is_backward, .. } = @place
+  right = left + @size()
+  match move {
+    :slide(to) => {
+      by = to.clamp(0, @tape_length - @place.length()) - start
+      Place { ..@place, left: left + by, start: start + by, end: end + by }
+    }
+    :trim_start(to) => Place { ..@place, start: to.clamp(max(left, 0), end - 1) }
+    :trim_end(to) => Place { ..@place, end: to.clamp(start + 1, min(right, @tape_length)) }
+    // What's kept stays where it is, so the trimmed ends change sides.
+    :reverse => Place { ..@place, left: start - (right - end), is_backward: not is_backward }
+    :lay => Place { ..@place, is_on_tape: true }
+    :lift => Place { ..@place, is_on_tape: false }
+  }
+}
+
+pub proof fn sliding_only_moves_the_sound(scrap: Scrap, to: Int, at: Int, moved_to: Int) {
+  require 0 <= to <= scrap.tape_length - scrap.place.length()
+  require moved_to == at + to - scrap.place.start
+  claim scrap.after(:slide(to)).frame_at(moved_to) == scrap.frame_at(at)
+}
+
+pub proof fn trimming_only_takes_off_an_end(scrap: Scrap, cut: Int, at: Int) {
+  require scrap.place.start < cut < scrap.place.end
+  claim scrap.after(:trim_start(cut)).frame_at(at)
+    == if at < cut { none } else { scrap.frame_at(at) }
+  claim scrap.after(:trim_end(cut)).frame_at(at) == if at < cut { scrap.frame_at(at) } else { none }
+}
+
+pub proof fn reversing_mirrors_the_sound(scrap: Scrap, at: Int, opposite: Int) {
+  require opposite == scrap.place.start + scrap.place.end - 1 - at
+  claim scrap.after(:reverse).frame_at(opposite)
+    == scrap.frame_at(at).map(frame => Frame { ..frame, is_backward: not frame.is_backward })
+  claim scrap.after(:reverse).after(:reverse) == scrap
+}
