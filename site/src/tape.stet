@@ -1,0 +1,86 @@
+// What an arrangement of scraps plays, and whether that's the song. A scrap's lane is its position
+// in the list.
+import ./scrap { Frame, Place, Scrap }
+import ./song { Song }
+
+pub table Verdict | label: Str {
+  right           | "right"
+  gap             | "blank"
+  backward        | "backward"
+  chatter         | "chatter"
+  wrong           | "wrong notes"
+}
+
+pub fn covers(place: Place, at: Int) -> Bool { place.is_on_tape and place.start <= at < place.end }
+
+// Scraps overlap like roof tiles, so that trimming the start of one moves the cut.
+fn lies_over(upper: Place, lower: Place) -> Bool {
+  upper.start > lower.start or (upper.start == lower.start and upper.end < lower.end)
+}
+
+// The lane of the scrap that's heard at this beat.
+pub fn lane_at(scraps: [Scrap], at: Int) -> Int? {
+  claim (result is none) == not scraps.any(scrap => covers(scrap.place, at))
+  claim if result is some(top) {
+    0 <= top < scraps.size and covers(scraps[top].place, at) and every other in scraps {
+      if covers(other.place, at) { other.place.start <= scraps[top].place.start }
+    }
+  }
+
+  var found: Int? = none
+  for lane, scrap in scraps {
+    if not covers(scrap.place, at) { continue }
+    if found is some(top) and lies_over(scraps[top].place, scrap.place) { continue }
+    found = lane
+  }
+
+  found
+}
+
+// Playback, the drawing of the tape and the verdicts all come from this.
+pub fn frame_at(scraps: [Scrap], at: Int) -> Frame? {
+  // The tape is silent only where no scrap lies, and plays nothing that the player didn't put
+  // there.
+  claim (result is none) == not scraps.any(scrap => covers(scrap.place, at))
+  claim result is none
+    or any scrap in scraps { scrap.place.is_on_tape and scrap.frame_at(at) == result }
+
+  scraps[try lane_at(scraps, at)].frame_at(at)
+}
+
+pub fn verdict(song: Song, heard: Frame?, at: Int) -> Verdict {
+  // Only the sound counts. Neither the take nor the part of the song that it came from does.
+  claim (result == :right)
+    == (heard is some(frame)
+      and not frame.is_backward
+      and not frame.has_chatter
+      and song.beats.get(frame.beat) == song.beats.get(at))
+
+  frame = heard else return :gap
+  if frame.is_backward { return :backward }
+  if frame.has_chatter { return :chatter }
+  if song.beats.get(frame.beat) == song.beats.get(at) { :right } else { :wrong }
+}
+
+pub fn is_finished(song: Song, scraps: [Scrap]) -> Bool {
+  claim result
+    == every at in 0..song.beats.size { verdict(song, frame_at(scraps, at), at) == :right }
+
+  for at in 0..song.beats.size {
+    if verdict(song, frame_at(scraps, at), at) != :right { return false }
+  }
+
+  true
+}
+
+// The beats at which one scrap takes over from another.
+pub fn splices(scraps: [Scrap], tape_length: Int) -> List<Int> {
+  var found = List<Int>()
+  for at in 1..tape_length {
+    before = lane_at(scraps, at - 1) else continue
+    after = lane_at(scraps, at) else continue
+    if before != after { found.push(at) }
+  }
+
+  found
+}
