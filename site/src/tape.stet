@@ -18,11 +18,25 @@ fn lies_over(upper: Place, lower: Place) -> Bool {
   upper.start > lower.start or (upper.start == lower.start and upper.end < lower.end)
 }
 
+// Where two scraps cover exactly the same beats, the one in the later lane is on top.
+pub spec fn is_on_top(scraps: [Scrap], top: Int, at: Int) -> Bool {
+  0 <= top < scraps.size and covers(scraps[top].place, at) and every lane in 0..scraps.size {
+    if covers(scraps[lane].place, at) and lane != top {
+      if lane < top {
+        not lies_over(scraps[lane].place, scraps[top].place)
+      } else {
+        lies_over(scraps[top].place, scraps[lane].place)
+      }
+    }
+  }
+}
+
 // The lane of the scrap that's heard at this beat.
 pub fn lane_at(scraps: [Scrap], at: Int) -> Int? {
   claim (result is none) == not scraps.any(scrap => covers(scrap.place, at))
+  claim if result is some(top) { is_on_top(scraps, top, at) }
   claim if result is some(top) {
-    0 <= top < scraps.size and covers(scraps[top].place, at) and every other in scraps {
+    every other in scraps {
       if covers(other.place, at) { other.place.start <= scraps[top].place.start }
     }
   }

@@ -1,0 +1,76 @@
+import ./scrap { Recording }
+
+fn clean_beats(recording: Recording) -> List<Int> {
+  List
+    .filled_by(recording.chatter.size, i => recording.first + i)
+    .filter(beat => not recording.chatter[beat - recording.first])
+}
+
+test "each level has its length, its scraps and its par" (number: u16) {
+  sizes = Level.all.map(level => {
+    puzzle = deal(level, number)
+    (puzzle.song.beats.size, puzzle.scraps.size, puzzle.par())
+  })
+
+  expect sizes == [(32, 5, 3), (48, 7, 6), (64, 10, 9)]
+}
+
+test "there are five takes, all talked over, and none has a beat twice" (
+  level: Level,
+  number: u16,
+) {
+  recordings = deal(level, number).scraps.map(scrap => scrap.recording)
+  expect Set.of(recordings.map(recording => recording.take_number)) == Set.of([1, 2, 3, 4, 5])
+  expect recordings.all(recording => recording.chatter.has(true))
+  for i in 1..recordings.size {
+    (before, after) = (recordings[i - 1], recordings[i])
+    expect before.take_number < after.take_number
+      or before.first + before.chatter.size <= after.first
+  }
+}
+
+test "only the opening starts in its place, and some scraps run backward" (
+  level: Level,
+  number: u16,
+) {
+  scraps = deal(level, number).scraps
+  expect scraps[0].recording.first == 0
+  expect scraps[0].place == Place { left: 0, start: 0, end: scraps[0].size(), is_on_tape: true }
+  expect scraps[1..].all(
+    scrap => not scrap.place.is_on_tape and scrap.place.left != scrap.recording.first
+  )
+  expect scraps.count(scrap => scrap.place.is_backward) >= 2
+}
+
+test "the scraps at each splice share three clean beats to match by ear" (
+  level: Level,
+  number: u16,
+) {
+  puzzle = deal(level, number)
+  for at in tape.splices(puzzle.answer, puzzle.song.beats.size) {
+    sides = [at - 1, at].map(beat => {
+      lane = tape.lane_at(puzzle.answer, beat) else panic("the answer has a gap")
+      clean_beats(puzzle.answer[lane].recording)
+    })
+
+    expect sides[0].count(beat => sides[1].has(beat)) >= 3
+  }
+}
+
+test "some scrap fits a wrong place for four beats, and then doesn't" (level: Level, number: u16) {
+  puzzle = deal(level, number)
+  var has_false_fit = false
+  for dealt in puzzle.scraps {
+    forward = if dealt.place.is_backward { dealt.after(:reverse) } else { dealt }
+    for start in 0..=dealt.tape_length - dealt.size() {
+      moved = forward.after(:slide(start))
+      verdicts = List.filled_by(
+        moved.size(),
+        i => tape.verdict(puzzle.song, moved.frame_at(start + i), start + i),
+      )
+      if verdicts.count(it => it == :right) >= 4 and verdicts.has(:wrong) { has_false_fit = true }
+    }
+  }
+
+  expect has_false_fit
+}
