@@ -98,3 +98,13 @@ pub fn splices(scraps: [Scrap], tape_length: Int) -> List<Int> {
 
   found
 }
+
+// A scrap is named for its take, with a letter if several scraps are from that take.
+pub fn names(scraps: [Scrap]) -> List<Text> {
+  numbers = scraps.map(scrap => scrap.recording.take_number)
+  List.filled_by(numbers.size, lane => {
+    number = numbers[lane]
+    letter = Char('a' + u8(numbers[..lane].count(other => other == number)))
+    if numbers.count(other => other == number) == 1 { "{number}" } else { "{number}{letter}" }
+  })
+}

@@ -67,3 +67,7 @@ test "the other chorus is accepted for as long as its notes are right" {
 test "a beat that's in the right place but backward is refused" {
   expect verdicts([laid(0, "---", 0).after(:reverse)]) == "bbbggggg"
 }
+
+test "scraps from the same take are told apart by a letter" {
+  expect names([laid(0, "-", 0), laid(5, "-", 5), laid(1, "-", 1)]) == ["1a", "1b", "2"]
+}
