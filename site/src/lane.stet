@@ -1,15 +1,49 @@
 // One scrap, in a lane of its own under the tape.
+import ./hold { Grip, Hold }
 import ./scrap { Scrap }
 import ./session
 import ./strip { Strip, percent }
+
+// How many pixels of each end are for trimming. lane.css draws the grips to match.
+const grip_width = 12.0
+
+fn grip_at(event: PointerEvent) -> Grip {
+  reach = min(grip_width, event.width / 4.0)
+  if event.x < reach { :start } else if event.x > event.width - reach { :end } else { :middle }
+}
+
+fn grab(lane: Int, event: PointerEvent) {
+  if event.button != 0 { return }
+  place = session.scraps[lane].place
+  grabbed_at = F64(place.start) + F64(place.length()) * event.x / event.width
+  session.grab(Hold { lane, grip: grip_at(event), pointer: event.id, grabbed_at })
+}
 
 pub view Lane(lane: Int, scrap: Scrap) {
   name = session.names[lane]
   place = scrap.place
 
-  <div class="lane take-{scrap.recording.take_number}" class.off={not place.is_on_tape}>
-    <div class="margin"><span class="name"><span class="wide-only">"Take "</span>{name}</span></div>
-    <div class="track" id="track-{lane}">
+  <div
+    class="lane take-{scrap.recording.take_number}"
+    class.off={not place.is_on_tape}
+    class.selected={session.selected == lane}
+  >
+    <div class="margin">
+      <label class="name">
+        <input
+          type="checkbox"
+          aria-label="Take {name} is on the tape"
+          checked={place.is_on_tape}
+          on.change={session.lay_or_lift(lane)}
+        />
+        <span><span class="wide-only">"Take "</span>{name}</span>
+      </label>
+    </div>
+    <div
+      class="track"
+      id="track-{lane}"
+      on.pointermove={session.drag_to(event.id, F64(session.length) * event.x / event.width)}
+    >
       <div
         class="offcuts"
         style.left="{percent(place.left)}%"
@@ -28,11 +62,19 @@ pub view Lane(lane: Int, scrap: Scrap) {
         aria-valuemin="1"
         aria-valuemax={scrap.tape_length - place.length() + 1}
         aria-valuenow={place.start + 1}
-        aria-valuetext="beats {place.start + 1} to {place.end}"
+        aria-valuetext={place.span()}
         style.left="{percent(place.start)}%"
         style.width="{percent(place.length())}%"
+        on.focus={session.select(lane)}
+        on.pointerdown={grab(lane, event)}
+        // This handler makes the scrap keep hold of the pointer. The track does the measuring.
+        on.pointermove={}
+        on.pointerup={session.let_go(event.id)}
+        on.pointercancel={session.cancel_drag()}
       >
         <Strip frames={List.filled_by(place.length(), i => scrap.frame_at(place.start + i))}/>
+        <div class="grip first"></div>
+        <div class="grip last"></div>
       </div>
     </div>
   </div>

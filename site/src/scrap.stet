@@ -32,6 +32,11 @@ pub fn Place.fits(self, size: Int, tape_length: Int) -> Bool {
 
 pub fn Place.length(self) -> Int { @end - @start }
 
+// People count beats from 1.
+pub fn Place.span(self) -> Text {
+  if @length() == 1 { "beat {@end}" } else { "beats {@start + 1} to {@end}" }
+}
+
 pub fn Scrap.size(self) -> Int { @recording.chatter.size }
 
 // What the scrap has at this beat of the tape, even if that's been trimmed off.

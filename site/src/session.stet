@@ -1,13 +1,72 @@
 // The puzzle that's on the bench, and how the player has arranged it.
+import extra/undo { History }
+import ./hold { Grip, Hold, pulled }
 import ./puzzle { deal }
+import ./scrap { Scrap }
 import ./tape
 
 pub live puzzle = deal(:jingle, 1)
-pub var scraps = @puzzle.scraps
-
 pub live song = @puzzle.song
 pub live length = @song.beats.size
+pub live names = tape.names(@puzzle.scraps)
+
+// A drag changes `settled` only when it's let go, so one that's interrupted leaves nothing behind.
+var settled = @puzzle.scraps
+pub var held: Hold? = none
+pub var selected = 0
+pub var history = History<List<Scrap>>.new()
+
+pub live scraps = with_drag(@settled, @held)
 pub live frames = List.filled_by(@length, at => tape.frame_at(@scraps, at))
 pub live splices = tape.splices(@scraps, @length)
 
-pub live names = tape.names(@puzzle.scraps)
+fn with_drag(take arranged: List<Scrap>, drag: Hold?) -> List<Scrap> {
+  if drag is some(it) {
+    arranged[it.lane] = pulled(arranged[it.lane], it.grip, it.moved_by)
+  }
+
+  arranged
+}
+
+pub fn select(lane: Int) { @selected = lane.clamp(0, @settled.size - 1) }
+
+pub fn nudge(grip: Grip, beats: Int) { put(@selected, pulled(@settled[@selected], grip, beats)) }
+
+pub fn turn_around() { put(@selected, @settled[@selected].after(:reverse)) }
+
+pub fn lay_or_lift(lane: Int) {
+  put(lane, @settled[lane].after(if @settled[lane].place.is_on_tape { :lift } else { :lay }))
+}
+
+fn put(lane: Int, take changed: Scrap) {
+  @held = none
+  @selected = lane
+  @history.change(edit @settled, it => it[lane] = changed)
+}
+
+pub fn undo_move() {
+  @held = none
+  @history.undo(edit @settled)
+}
+
+pub fn redo_move() {
+  @held = none
+  @history.redo(edit @settled)
+}
+
+// A second finger is ignored while the first is dragging.
+pub fn grab(drag: Hold) {
+  if @held is some(other) and other.pointer != drag.pointer { return }
+  @selected = drag.lane
+  @held = drag
+}
+
+pub fn drag_to(pointer: Int, position: F64) {
+  if @held is some(drag) and drag.pointer == pointer { @held = drag.dragged_to(position, @length) }
+}
+
+pub fn let_go(pointer: Int) {
+  if @held is some(drag) and drag.pointer == pointer { put(drag.lane, @scraps[drag.lane]) }
+}
+
+pub fn cancel_drag() { @held = none }

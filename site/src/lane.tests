@@ -1,0 +1,83 @@
+import test_tabs { BrowserTab, css, open_tab }
+import ./helpers { scrap, span }
+
+with test_tabs
+
+const track = "#track-2"
+
+fn x_of(tab: BrowserTab, beat: F64) -> F64 { tab.bounding_box(css(track)).width * beat / 32.0 }
+
+// Presses in take 3's lane and moves along it, without letting go.
+fn pull(tab: BrowserTab, from: F64, to: F64) {
+  tab.point_at(css(track), x_of(tab, from), 25.0)
+  tab.pointer_down()
+  tab.point_at(css(track), x_of(tab, (from + to) / 2.0), 25.0)
+  tab.point_at(css(track), x_of(tab, to), 90.0)
+}
+
+fn drag(tab: BrowserTab, from: F64, to: F64) {
+  pull(tab, from, to)
+  tab.pointer_up()
+}
+
+// The beats that each match is drawn from and to.
+fn drawn(tab: BrowserTab, target: Str) -> List<Text> {
+  whole = tab.bounding_box(css(track))
+  tab.bounding_boxes(target).map(box => {
+    [box.x, box.x + box.width].map(x => ((x - whole.x) * 32.0 / whole.width).to_fixed(0)).join("..")
+  })
+}
+
+test "a drag slides a scrap by whole beats onto the tape, as one step to undo" {
+  tab = open_tab("/")
+  drag(tab, 8.0, 13.7)
+  expect span(tab, 3) == "beats 10 to 25" and drawn(tab, scrap(3)) == ["9..25"]
+  expect drawn(tab, css(".tape .take-1")) == ["0..9"]
+  expect drawn(tab, css(".tape .take-3.chatter")) == ["9..11", "22..24"]
+  expect drawn(tab, css(".splice")) == ["9..9"]
+  tab.click("Undo")
+  expect span(tab, 3) == "beats 4 to 19" and tab.is_disabled("Undo")
+  expect not tab.is_checked("Take 3 is on the tape")
+}
+
+test "dragging an end trims it, and dragging it back restores it" {
+  tab = open_tab("/")
+  drag(tab, 3.1, 6.0)
+  drag(tab, 18.9, 15.2)
+  expect span(tab, 3) == "beats 7 to 15"
+  expect drawn(tab, css("{track} .offcuts")) == ["3..19"]
+  drag(tab, 5.9, 0.0)
+  expect span(tab, 3) == "beats 4 to 15"
+}
+
+test "a scrap can't be dragged off the tape" {
+  tab = open_tab("/")
+  drag(tab, 8.0, 32.5)
+  expect span(tab, 3) == "beats 17 to 32"
+}
+
+test "a click only selects" {
+  tab = open_tab("/")
+  drag(tab, 8.0, 8.2)
+  expect tab.texts(css(".chosen b")) == ["Take 3"] and tab.is_disabled("Undo")
+}
+
+test "an interrupted touch puts the scrap back" {
+  tab = open_tab("/")
+  tab.finger_down(css(track), x_of(tab, 8.0), 25.0)
+  tab.finger_move(css(track), x_of(tab, 12.0), 25.0)
+  expect span(tab, 3) == "beats 8 to 23"
+  tab.cancel_touch()
+  expect span(tab, 3) == "beats 4 to 19" and tab.is_disabled("Undo")
+}
+
+test "a second finger doesn't end the first one's drag" {
+  tab = open_tab("/")
+  tab.finger_down(css(track), x_of(tab, 8.0), 25.0)
+  tab.finger_move(css(track), x_of(tab, 10.0), 25.0)
+  tab.finger_down(scrap(4), 100.0, 20.0, finger: 2)
+  tab.finger_up(finger: 2)
+  tab.finger_move(css(track), x_of(tab, 12.0), 25.0)
+  tab.finger_up()
+  expect span(tab, 3) == "beats 8 to 23" and span(tab, 4) == "beats 12 to 26"
+}

@@ -1,0 +1,51 @@
+// The buttons that work on the selected scrap.
+import icons { Icon }
+import ./hold { Grip }
+import ./session
+
+pub view Tools() {
+  scrap = session.scraps[session.selected]
+
+  <section class="tools take-{scrap.recording.take_number}" aria-label="Tools">
+    <p class="chosen">
+      <b>"Take {session.names[session.selected]}"</b>
+      <small>{scrap.place.span()}</small>
+    </p>
+    <button on.click={session.turn_around()}>
+      <Icon name={icons.arrow_left_right}/>"Turn around"
+    </button>
+    <Stepper label="Slide" grip={:middle}/>
+    <Stepper label="Trim start" grip={:start}/>
+    <Stepper label="Trim end" grip={:end}/>
+    <div class="history">
+      <button
+        class="ghost icon"
+        aria-label="Undo"
+        disabled={not session.history.can_undo()}
+        on.click={session.undo_move()}
+      >
+        <Icon name={icons.undo_2}/>
+      </button>
+      <button
+        class="ghost icon"
+        aria-label="Redo"
+        disabled={not session.history.can_redo()}
+        on.click={session.redo_move()}
+      >
+        <Icon name={icons.redo_2}/>
+      </button>
+    </div>
+  </section>
+}
+
+view Stepper(label: Str, grip: Grip) {
+  <div class="stepper">
+    <button class="ghost icon" aria-label="{label} left" on.click={session.nudge(grip, -1)}>
+      <Icon name={icons.chevron_left}/>
+    </button>
+    <span aria-hidden="true">{label}</span>
+    <button class="ghost icon" aria-label="{label} right" on.click={session.nudge(grip, 1)}>
+      <Icon name={icons.chevron_right}/>
+    </button>
+  </div>
+}
