@@ -20,7 +20,8 @@
 .mat.crowded { --lane-height: 42px }
 
 .tape { height: 60px }
-.tape h2 { margin: 0; font: italic 700 1.2rem/1.1 var(--font-hand) }
+.tape button { width: 100%; height: 48px; padding-inline: 4px; font-weight: 700 }
+.tape .track { cursor: pointer }
 .tape .track { background: #0b1512; box-shadow: 0 0 0 3px #0b1512, 0 0 0 4px #ffffff30 }
 
 /* A piece of splicing tape, across the cut. */
@@ -33,6 +34,35 @@
   box-shadow: 0 1px 3px #0007;
   transform: translateX(-50%) skewX(-6deg);
 }
+
+.ruler { margin-bottom: 8px; color: #b5cbc2; font-size: 0.78rem }
+.bars, .marks { display: grid; grid-auto-flow: column; grid-auto-columns: minmax(0, 1fr) }
+.bars button { padding: 3px 6px; border-left: 1px solid #fff5; border-radius: 0; text-align: left }
+.bars button:hover { background: #fff2 }
+
+.marks { height: 32px; padding-top: 4px; place-items: center }
+.mark { display: grid; color: var(--bad) }
+.mark.right { color: var(--good) }
+.mark :global(svg) { width: 14px; height: 14px; stroke-width: 3.2 }
+
+.over-tracks {
+  position: absolute;
+  z-index: 3;
+  inset: 10px var(--right-margin) 12px var(--margin);
+  pointer-events: none;
+}
+
+.playhead { position: absolute; inset-block: 0; background: #fff2 }
+
+.playhead::after {
+  content: "";
+  position: absolute;
+  inset: 0;
+  border-left: 2px solid #fff;
+  animation: sweep var(--beat) linear forwards;
+}
+
+@keyframes sweep { to { translate: 100% } }
 
 @media (max-width: 760px) {
   .mat { --margin: 92px; --right-margin: 10px }

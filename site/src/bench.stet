@@ -1,23 +1,104 @@
 // The cutting mat, with the player's tape along the top and the scraps below it.
+import icons { Icon }
 import ./lane { Lane }
+import ./playback
 import ./session
+import ./song { beats_per_bar }
+import ./synth
+import ./tape { Verdict }
 import ./strip { Strip, percent }
 
 pub view Bench() {
   <section class="bench" aria-label="Cutting mat">
     <div class="mat" class.crowded={session.scraps.size > 5} style.--beats={session.length}>
+      <Ruler/>
       <Tape/>
+      <Marks/>
       for lane, scrap in session.scraps key lane { <Lane lane={lane} scrap={scrap}/> }
+      <Playhead/>
     </div>
   </section>
 }
 
+fn play_from(event: PointerEvent) {
+  beat = (F64(session.length) * event.x / event.width).floor()
+  playback.play(:tape(beat.to_int_clamped(0, session.length - 1)))
+}
+
+view Ruler() {
+  <div class="lane ruler">
+    <div class="margin">"Play from beat"</div>
+    <div class="bars">
+      for bar in 0..session.length / beats_per_bar {
+        at = bar * beats_per_bar
+        <button
+          class="plain"
+          aria-label="Play from beat {at + 1}"
+          on.click={playback.play(:tape(at))}
+        >
+          "{at + 1}"
+        </button>
+      }
+    </div>
+  </div>
+}
+
 view Tape() {
+  is_playing = playback.playing is some(:tape(_))
+
   <div class="lane tape">
-    <h2 class="margin">"Your tape"</h2>
-    <div class="track">
+    <div class="margin">
+      <button
+        class="primary"
+        on.click={if is_playing { playback.stop() } else { playback.play(:tape(0)) }}
+      >
+        <Icon name={if is_playing { icons.square } else { icons.play }}/>
+        if is_playing { "Stop" } else { "Play tape" }
+      </button>
+    </div>
+    <div class="track" on.click={play_from(event)}>
       <Strip frames={session.frames}/>
       for at in session.splices { <div class="splice" style.left="{percent(at)}%"></div> }
     </div>
+  </div>
+}
+
+view Marks() {
+  <div class="lane">
+    <div class="margin"></div>
+    <div class="marks">
+      for at, mark in playback.marks key at {
+        <div>
+          if mark is some(verdict) {
+            <Mark verdict={verdict} aria-label="Beat {at + 1}: {verdict.label}"/>
+          }
+        </div>
+      }
+    </div>
+  </div>
+}
+
+pub view Mark(verdict: Verdict, ...span) {
+  icon = match verdict {
+    :right => icons.check
+    :wrong | :gap => icons.x
+    :backward => icons.arrow_left
+    :chatter => icons.message_circle
+  }
+
+  <span class="mark" class.right={verdict == :right} role="img" ...><Icon name={icon}/></span>
+}
+
+view Playhead() {
+  cue = playback.sounding else return
+
+  <div class="over-tracks">
+    <div
+      class="playhead"
+      key={cue.at}
+      style.left="{percent(cue.at)}%"
+      style.width="{percent(1)}%"
+      style.--beat="{synth.beat_seconds(session.song)}s"
+    ></div>
   </div>
 }

@@ -10,6 +10,48 @@
 //
 // Its choruses start at beats 4 and 20, and are alike for six beats.
 import test_tabs { BrowserTab, css }
+import ./puzzle { deal }
+import ./scrap { Frame }
+import ./speaker { Speaker }
+import ./synth
+
+pub const jingle = deal(:jingle, 1).song
+
+pub data FakeSpeaker {}
+
+pub FakeSpeaker is Speaker {
+  fn reset(self) -> Bool { true }
+  fn now(self) -> F64? { none }
+  fn play(self, _left: [F32], _right: [F32], _at: F64) {}
+}
+
+// The samples of one of the jingle's beats.
+pub fn sound(beat: Int, is_backward: Bool = false, chatter_of_take: Int? = none) -> List<F32> {
+  has_chatter = chatter_of_take is not none
+  synth.sound_of(jingle, Frame {
+    take_number: chatter_of_take else 1,
+    beat,
+    is_backward,
+    has_chatter,
+  })
+}
+
+// The first letter of each beat's mark, or a dot if it has none.
+pub fn marks(tab: BrowserTab) -> Text {
+  var letters = ""
+  for beat in 1..=32 {
+    mark = css(".marks > :nth-child({beat}) .mark")
+    letters.add(
+      if tab.count(mark) == 0 {
+        "."
+      } else {
+        tab.name_of(mark).replace("Beat {beat}: ", "").first_bytes(1)
+      }
+    )
+  }
+
+  letters
+}
 
 pub fn scrap(take_number: Int) -> Text { css("#scrap-{take_number - 1}") }
 

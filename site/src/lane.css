@@ -3,6 +3,10 @@
 .name input { --primary: var(--take); accent-color: var(--take) }
 .track { overflow-x: clip; overflow-clip-margin: 4px }
 
+.listen { flex: none; border: 1px solid var(--take); border-radius: 50%; background: none; color: var(--take) }
+.listen:hover, .listen[aria-pressed="true"] { background: var(--take); color: var(--ink) }
+.listen :global(svg) { fill: currentColor; scale: 0.8 }
+
 .scrap, .offcuts { position: absolute; inset-block: 5px }
 .offcuts { opacity: 0.17 }
 .scrap { box-shadow: 0 3px 6px #0008; cursor: grab; touch-action: pan-y }

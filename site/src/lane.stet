@@ -1,5 +1,7 @@
 // One scrap, in a lane of its own under the tape.
+import icons { Icon }
 import ./hold { Grip, Hold }
+import ./playback
 import ./scrap { Scrap }
 import ./session
 import ./strip { Strip, percent }
@@ -19,9 +21,15 @@ fn grab(lane: Int, event: PointerEvent) {
   session.grab(Hold { lane, grip: grip_at(event), pointer: event.id, grabbed_at })
 }
 
+fn listen(lane: Int) {
+  session.select(lane)
+  playback.listen_or_stop()
+}
+
 pub view Lane(lane: Int, scrap: Scrap) {
   name = session.names[lane]
   place = scrap.place
+  is_playing = playback.playing == :alone(lane)
 
   <div
     class="lane take-{scrap.recording.take_number}"
@@ -38,6 +46,14 @@ pub view Lane(lane: Int, scrap: Scrap) {
         />
         <span><span class="wide-only">"Take "</span>{name}</span>
       </label>
+      <button
+        class="listen icon small"
+        aria-label="Listen to take {name}"
+        aria-pressed={is_playing}
+        on.click={listen(lane)}
+      >
+        <Icon name={if is_playing { icons.square } else { icons.play }}/>
+      </button>
     </div>
     <div
       class="track"

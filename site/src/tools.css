@@ -23,6 +23,7 @@
 }
 
 .chosen small { color: inherit }
+button[aria-pressed="true"] { background: var(--take); color: var(--ink) }
 .history { display: flex; margin-left: auto }
 
 .stepper {

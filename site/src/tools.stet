@@ -1,6 +1,7 @@
 // The buttons that work on the selected scrap.
 import icons { Icon }
 import ./hold { Grip }
+import ./playback
 import ./session
 
 pub view Tools() {
@@ -11,6 +12,13 @@ pub view Tools() {
       <b>"Take {session.names[session.selected]}"</b>
       <small>{scrap.place.span()}</small>
     </p>
+    <button
+      aria-pressed={playback.playing is some(:compare(_))}
+      on.click={playback.compare_or_stop()}
+    >
+      <Icon name={icons.headphones}/>
+      "Compare"
+    </button>
     <button on.click={session.turn_around()}>
       <Icon name={icons.arrow_left_right}/>"Turn around"
     </button>

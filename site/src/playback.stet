@@ -1,0 +1,87 @@
+// What's playing, and the marks that the tape has earned by being played.
+import widgets/toasts
+import ./program { Cue, Program }
+import ./scrap { Frame }
+import ./session
+import ./speaker { Speaker }
+import ./synth
+import ./tape { Verdict }
+
+// Each beat is made this many seconds before it's due.
+const lead = 0.2
+
+pub var playing: Program? = none
+pub var sounding: Cue? = none
+
+// A beat is judged only once it's been heard, so that a fit can't be found just by sliding.
+var heard = Set<(Int, Frame)>()
+pub live marks = List.filled_by(session.length, at => mark_at(at))
+
+fn mark_at(at: Int) -> Verdict? {
+  frame = try session.frames[at]
+  if @heard.has((at, frame)) { tape.verdict(session.song, frame, at) } else { none }
+}
+
+pub action play(chosen: Program) {
+  restart if running
+
+  if not Speaker.reset() { toasts.show("This browser can't make sound.") }
+  @playing = chosen
+  @sounding = none
+  var due = now() + lead / 2.0
+  loop {
+    cue = chosen.cue_after(session.scraps, session.length, @sounding?.at) else break
+    due = send(cue, due)
+    await wait_until(due)
+    @sounding = cue
+    if chosen is :tape(_) and cue.left is some(frame) { @heard.add((cue.at, frame)) }
+    due += synth.beat_seconds(session.song)
+    await wait_until(due - lead)
+  }
+
+  await wait_until(due)
+  @playing = none
+  @sounding = none
+}
+
+pub fn stop() {
+  if @playing is none { return }
+  play.stop()
+  _ = Speaker.reset()
+  @playing = none
+  @sounding = none
+}
+
+pub fn listen_or_stop() {
+  if @playing == :alone(session.selected) { stop() } else { play(:alone(session.selected)) }
+}
+
+pub fn compare_or_stop() {
+  if @playing is some(:compare(_)) { stop() } else { play(:compare(session.selected)) }
+}
+
+task compare_the_selected_scrap {
+  restart on session.selected
+
+  if @playing is some(:compare(_)) { play(:compare(session.selected)) }
+}
+
+// Gives the time at which the beat will start. If the page has fallen behind, that's later than it
+// was due, so that beats never pile up on each other.
+fn send(cue: Cue, due: F64) -> F64 {
+  left = synth.sound_of(session.song, cue.left)
+  right = if cue.right == cue.left { left } else { synth.sound_of(session.song, cue.right) }
+  start = max(due, now())
+  Speaker.play(left, right, start)
+  start
+}
+
+fn wait_until(time: F64) {
+  while now() < time {
+    milliseconds = ((time - now()) * 1000.0).ceil()
+    await sleep(Duration.from_ms(milliseconds.to_int_clamped(4, 1000)))
+  }
+}
+
+// A browser with no sound has no speaker's clock either, so there the tape runs by the page's.
+fn now() -> F64 { Speaker.now() else (F64(Clock.now().ms()) / 1000.0) }

@@ -1,0 +1,93 @@
+import test_tabs { css, open_tab, wait }
+import ./helpers { FakeSpeaker, click_times, jingle, sound }
+
+with test_tabs, Speaker = FakeSpeaker {}
+
+test "the tape plays the scraps as they lie, mistakes and all, with no gaps in time" {
+  tab = open_tab("/")
+  tab.click("Take 4 is on the tape")
+  tab.click("Play tape")
+  wait(20s)
+  sent = Speaker.play.calls.map(call => call.args)
+  expect sent.size == 32 and tab.is_visible("Play tape") and tab.count(css(".playhead")) == 0
+  for at, beat in sent {
+    expected = match at {
+      0..=9 => sound(at)
+      10 => sound(10, chatter_of_take: 1)
+      23 | 24 => sound(28 - at, is_backward: true, chatter_of_take: 4)
+      11..=25 => sound(28 - at, is_backward: true)
+      else => synth.sound_of(jingle, none)
+    }
+
+    expect beat.left == expected and beat.right == expected
+    expect (beat.at - sent[0].at - F64(at * expected.size) / 32_000.0).abs() < 0.00001
+  }
+
+  expect helpers.marks(tab) == "rrrrrrrrrrcbbbbbbbbbbbbbbb......"
+}
+
+test "a beat is marked as it's heard, and loses its mark when it changes" {
+  tab = open_tab("/")
+  tab.click("Play from beat 5")
+  wait(1.5s)
+  expect tab.attribute(css(".playhead"), "style")?.contains("left: 18.75%") == true
+  tab.click("Stop")
+  wait(5s)
+
+  // The fourth beat had been sent ahead, and Stop silenced it.
+  expect Speaker.play.calls.size == 4 and Speaker.reset.calls.size == 2
+  expect helpers.marks(tab) == "....rrr........................."
+  tab.click("Slide right")
+  expect tab.count(css(".marks .mark")) == 0
+}
+
+test "the second chorus passes for the first until its ending" {
+  tab = open_tab("/")
+  tab.focus(helpers.scrap(5))
+  tab.click("Turn around")
+  click_times(tab, "Slide left", 14)
+  click_times(tab, "Trim start right", 3)
+  tab.click("Play tape")
+  wait(20s)
+  expect helpers.marks(tab) == "rrrrrrrrrrwwwwww................"
+}
+
+test "a scrap can be heard alone, which stops the tape and earns no marks" {
+  tab = open_tab("/")
+  tab.click("Play from beat 29")
+  tab.click("Listen to take 1")
+  wait(20s)
+  expect Speaker.play.calls.size == 1 + 12
+  expect Speaker.play.calls[1].args.left == sound(0)
+  expect tab.count(css(".marks .mark")) == 0
+}
+
+test "Compare loops the overlap with the tape in one ear, and follows the scrap as it slides" {
+  tab = open_tab("/")
+  tab.focus(helpers.scrap(2))
+  tab.click("Compare")
+  wait(1.3s)
+  expect Speaker.play.calls.map(call => call.args.right) == [12, 13, 12].map(beat => sound(beat))
+  expect Speaker.play.calls[0].args.left == sound(10, chatter_of_take: 1)
+  tab.click("Slide left")
+  wait(1s)
+  tab.click("Compare")
+  wait(5s)
+  expect Speaker.play.calls[3..].map(call => call.args.right) == [sound(14), sound(12)]
+  expect Speaker.play.calls[4].args.left == sound(9)
+}
+
+test "Compare moves on to the scrap that's selected, even if that overlaps nothing" {
+  tab = open_tab("/")
+  tab.click("Compare")
+  tab.focus(helpers.scrap(5))
+  expect Speaker.play.calls[1].args.right == sound(31, is_backward: true)
+  expect Speaker.play.calls[1].args.left == synth.sound_of(jingle, none)
+}
+
+test "a browser with no sound says so" {
+  tab = open_tab("/")
+  Speaker.reset.answer_next(false)
+  tab.click("Play tape")
+  expect tab.is_visible("This browser can't make sound.")
+}
