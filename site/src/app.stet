@@ -1,5 +1,6 @@
 import widgets/toasts
 import ./bench { Bench }
+import ./cassette { Cassette }
 import ./speaker { Speaker, WebAudio }
 import ./tools { Tools }
 
@@ -7,7 +8,15 @@ with Speaker = WebAudio {}
 
 view Page() {
   <main class="dark">
-    <h1>"Splice the Radio Song"</h1>
+    <header class="top">
+      <div class="intro">
+        <h1><span>"Splice"</span>" the Radio Song"</h1>
+        <p>
+          "Someone taped this song five times, and the announcer talked over every take. Cut one clean copy from the scraps."
+        </p>
+      </div>
+      <Cassette/>
+    </header>
     <Bench/>
     <Tools/>
     <toasts.ToastList/>

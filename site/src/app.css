@@ -1,0 +1,21 @@
+.top {
+  display: grid;
+  grid-template-columns: minmax(0, 1fr) minmax(220px, 320px) minmax(0, 1fr);
+  align-items: center;
+  gap: 14px clamp(16px, 3vw, 40px);
+}
+
+.intro { display: grid; gap: 10px; justify-items: start }
+.intro p { margin: 0; color: #d8c7ab }
+
+h1 {
+  margin: 0;
+  font: 800 clamp(1.6rem, 2.7vw, 2.3rem)/1.05 var(--font-heading);
+  letter-spacing: -0.02em;
+}
+
+h1 span { color: #f4b04f }
+
+@media (max-width: 960px) {
+  .top { grid-template-columns: minmax(0, 1fr) minmax(130px, 36%) }
+}
