@@ -1,5 +1,6 @@
 import widgets/toasts
 import ./bench { Bench }
+import ./card { Card }
 import ./cassette { Cassette }
 import ./speaker { Speaker, WebAudio }
 import ./tools { Tools }
@@ -16,6 +17,7 @@ view Page() {
         </p>
       </div>
       <Cassette/>
+      <Card/>
     </header>
     <Bench/>
     <Tools/>

@@ -23,6 +23,7 @@
 .tape button { width: 100%; height: 48px; padding-inline: 4px; font-weight: 700 }
 .tape .track { cursor: pointer }
 .tape .track { background: #0b1512; box-shadow: 0 0 0 3px #0b1512, 0 0 0 4px #ffffff30 }
+.finished .track { box-shadow: 0 0 0 3px #ffe9a6, 0 0 30px #ffc94d; transition: box-shadow 0.6s }
 
 /* A piece of splicing tape, across the cut. */
 .splice {

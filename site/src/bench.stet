@@ -46,7 +46,7 @@ view Ruler() {
 view Tape() {
   is_playing = playback.playing is some(:tape(_))
 
-  <div class="lane tape">
+  <div class="lane tape" class.finished={session.is_finished}>
     <div class="margin">
       <button
         class="primary"

@@ -62,3 +62,23 @@ pub fn span(tab: BrowserTab, take_number: Int) -> Text {
 pub fn click_times(tab: BrowserTab, target: Str, times: Int) {
   for _ in 0..times { tab.click(target) }
 }
+
+pub fn arrange(
+  tab: BrowserTab,
+  take_number: Int,
+  turn: Bool = false,
+  slide: Int = 0,
+  trim: Int = 0,
+) {
+  tab.focus(scrap(take_number))
+  if turn { tab.click("Turn around") }
+  click_times(tab, if slide < 0 { "Slide left" } else { "Slide right" }, slide.abs())
+  click_times(tab, "Trim start right", trim)
+}
+
+// This cuts at beats 6, 14 and 22, none of which the page's own answer does.
+pub fn finish(tab: BrowserTab) {
+  arrange(tab, 4, turn: true, slide: -8, trim: 3)
+  arrange(tab, 3, slide: 9, trim: 2)
+  arrange(tab, 5, turn: true, slide: 2, trim: 3)
+}

@@ -20,6 +20,10 @@ pub live scraps = with_drag(@settled, @held)
 pub live frames = List.filled_by(@length, at => tape.frame_at(@scraps, at))
 pub live splices = tape.splices(@scraps, @length)
 
+pub live is_finished = tape.is_finished(@song, @settled)
+pub live score = if @is_finished { some(tape.splices(@settled, @length).size) } else { none }
+pub var times_finished = 0
+
 fn with_drag(take arranged: List<Scrap>, drag: Hold?) -> List<Scrap> {
   if drag is some(it) {
     arranged[it.lane] = pulled(arranged[it.lane], it.grip, it.moved_by)
@@ -41,7 +45,9 @@ pub fn lay_or_lift(lane: Int) {
 fn put(lane: Int, take changed: Scrap) {
   @held = none
   @selected = lane
+  was_finished = @is_finished
   @history.change(edit @settled, it => it[lane] = changed)
+  if @is_finished and not was_finished { @times_finished += 1 }
 }
 
 pub fn undo_move() {

@@ -1,0 +1,31 @@
+.inlay {
+  display: grid;
+  grid-template-rows: auto 1fr auto;
+  gap: 8px;
+  /* There's room for the longest message, so that the mat doesn't jump as it changes. */
+  min-height: 204px;
+  padding: 10px 16px 12px;
+  border-top: 7px solid #c8321f;
+  border-radius: 4px;
+  background: var(--paper);
+  box-shadow: 0 8px 18px #0009;
+  color: var(--ink);
+  transition: background 0.6s, box-shadow 0.6s;
+}
+
+.finished { border-color: #22804d; background: #ffe9a6; box-shadow: 0 0 44px #ffc94d77 }
+
+dl { display: flex; gap: 0 26px; margin: 0; padding-bottom: 6px; border-bottom: 1px solid #2a1a1240 }
+dl > div { display: block }
+dt { color: #6b5540; font-size: 0.7rem; letter-spacing: 0.08em; text-transform: uppercase; white-space: nowrap }
+dd { margin: 0; font: 800 1.3rem/1.2 var(--font-heading); white-space: nowrap }
+
+p { margin: 0; color: #22357f; font: italic 1.05rem/1.25 var(--font-hand) }
+p b { display: block; font-size: 1.5rem }
+
+button { border: 1px solid var(--ink); background: none; color: var(--ink) }
+button:hover { background: var(--ink); color: var(--paper) }
+
+@media (max-width: 960px) {
+  .inlay { grid-column: 1 / -1 }
+}

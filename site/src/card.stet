@@ -1,0 +1,59 @@
+// The cassette's paper card, which keeps the score.
+import browser
+import icons { Icon }
+import ./playback
+import ./session
+import ./synth
+import ./wav
+
+pub view Card() {
+  <section class="inlay" id="card" class.finished={session.is_finished} aria-label="Score">
+    <dl>
+      <div>
+        <dt>"Heard right"</dt>
+        <dd>"{playback.marks.count(mark => mark == :right)} of {session.length}"</dd>
+      </div>
+      <div><dt>"Splices"</dt><dd>"{session.splices.size}"</dd></div>
+      <div><dt>"Par"</dt><dd>"{session.puzzle.par()}"</dd></div>
+    </dl>
+    <p role="status">
+      if session.score is some(splices) {
+        <b>"One clean song!"</b>
+        " {praise(splices, session.puzzle.par())}"
+      }
+    </p>
+    <div class="row">
+      if session.is_finished {
+        <button class="small" on.click={download()}>
+          <Icon name={icons.download}/>"Keep a copy"
+        </button>
+      }
+    </div>
+  </section>
+}
+
+fn praise(splices: Int, par: Int) -> Text {
+  count = splices.with_noun("splice", "splices")
+  if splices < par {
+    return "It took just {count}, which is {par - splices} under par."
+  }
+
+  if splices == par { return "It took {count}, right on par." }
+  "It took {count}, which is {splices - par} over par. Can you do it in fewer?"
+}
+
+expect praise(1, 3) == "It took just 1 splice, which is 2 under par."
+
+fn download() {
+  samples = session.frames.flat_map(frame => synth.sound_of(session.song, frame))
+  bytes = wav.encode(samples, synth.sample_rate)
+  Files.download(File([Uint8Array(bytes)], "{session.song.title}.wav", type: "audio/wav"))
+}
+
+task celebrate {
+  restart on session.times_finished
+
+  if session.times_finished == 0 { return }
+  playback.play(:tape(0))
+  Window.scroll_into_view("card")
+}

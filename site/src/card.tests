@@ -1,0 +1,43 @@
+import test_tabs { css, open_tab, role, wait }
+import ./helpers { FakeSpeaker, arrange, finish, jingle, sound }
+import ./speaker { Speaker }
+
+with test_tabs, Speaker = FakeSpeaker {}
+
+test "the finished tape plays by itself from beginning to end, and is exactly the song" {
+  tab = open_tab("/")
+  expect tab.texts(css("dd")) == ["0 of 32", "0", "3"] and not tab.is_visible("Keep a copy")
+  finish(tab)
+  expect tab.texts(css("#card p")) == ["One clean song! It took 3 splices, right on par."]
+  wait(30s)
+  expect Speaker.play.calls.map(call => call.args.left) == List.filled_by(32, beat => sound(beat))
+  expect tab.texts(css("dd")) == ["32 of 32", "3", "3"]
+}
+
+test "only the beats that are right are counted" {
+  tab = open_tab("/")
+  tab.click("Play from beat 9")
+  wait(5s)
+  expect tab.texts(css("dd"))[0] == "2 of 32"
+}
+
+test "a finished tape can be spoiled, and finished again with more splices" {
+  tab = open_tab("/")
+  finish(tab)
+  arrange(tab, 2, slide: 1)
+  expect not tab.is_visible("One clean song!")
+
+  // In its own place, take 2 plays two beats, and take 3 covers its chatter.
+  tab.click("Slide right")
+  expect tab.has_text(css("#card p"), "It took 4 splices, which is 1 over par.")
+}
+
+test "the copy is a WAV file of the song" {
+  tab = open_tab("/")
+  finish(tab)
+  tab.click("Keep a copy")
+  [file] = tab.downloads() else panic("there should be one file")
+  expect file.name == "{jingle.title}.wav"
+  expect file.body
+    == wav.encode(List.filled_by(32, beat => beat).flat_map(beat => sound(beat)), 32_000)
+}

@@ -1,0 +1,33 @@
+// Writes sound as a WAV file, with one channel of 16 bits.
+
+const header_size = 44
+const bytes_per_sample = 2
+
+pub fn encode(samples: [F32], sample_rate: Int) -> List<u8> {
+  data_size = samples.size * bytes_per_sample
+  var file = List<u8>()
+  file.extend("RIFF")
+  file.put_le32(u32(header_size - 8 + data_size))
+  file.extend("WAVE")
+  put_format(edit file, sample_rate)
+  file.extend("data")
+  file.put_le32(u32(data_size))
+  for sample in samples {
+    file.put_le16(u16.wrap((F64(sample) * 32_767.0).round().to_int_clamped(-32_767, 32_767)))
+  }
+
+  file
+}
+
+fn put_format(edit file: List<u8>, sample_rate: Int) {
+  file.extend("fmt ")
+  file.put_le32(16)  // This many bytes follow.
+  file.put_le16(1)   // The samples are plain integers.
+  file.put_le16(1)   // There's one channel.
+  file.put_le32(u32(sample_rate))
+  file.put_le32(u32(sample_rate * bytes_per_sample))
+  file.put_le16(bytes_per_sample)
+  file.put_le16(8 * bytes_per_sample)
+}
+
+expect encode([0.0, 1.0, -2.0], 8000)[header_size..] == [0, 0, 0xff, 0x7f, 0x01, 0x80]
