@@ -1,6 +1,7 @@
-// The cassette's paper card, which keeps the score.
+// The cassette's paper card, which keeps the score and says what to try next.
 import browser
 import icons { Icon }
+import ./advice { advice }
 import ./playback
 import ./session
 import ./synth
@@ -20,12 +21,21 @@ pub view Card() {
       if session.score is some(splices) {
         <b>"One clean song!"</b>
         " {praise(splices, session.puzzle.par())}"
+        if session.hints_used > 0 { " You had {session.hints_used.with_noun("hint", "hints")}." }
+      } else if session.fresh_hint is some(hint) and playback.playing is none {
+        "Take {session.names[hint.lane]} {hint.remedy.words}."
+      } else {
+        {advice(session.scraps, playback.marks, playback.playing)}
       }
     </p>
     <div class="row">
       if session.is_finished {
         <button class="small" on.click={download()}>
           <Icon name={icons.download}/>"Keep a copy"
+        </button>
+      } else {
+        <button class="small" on.click={session.take_hint()}>
+          <Icon name={icons.lightbulb}/>"Hint"
         </button>
       }
     </div>

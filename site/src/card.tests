@@ -1,5 +1,5 @@
 import test_tabs { css, open_tab, role, wait }
-import ./helpers { FakeSpeaker, arrange, finish, jingle, sound }
+import ./helpers { FakeSpeaker, arrange, click_times, finish, jingle, sound, span }
 import ./speaker { Speaker }
 
 with test_tabs, Speaker = FakeSpeaker {}
@@ -40,4 +40,18 @@ test "the copy is a WAV file of the song" {
   expect file.name == "{jingle.title}.wav"
   expect file.body
     == wav.encode(List.filled_by(32, beat => beat).flat_map(beat => sound(beat)), 32_000)
+}
+
+test "hints line a scrap up and then cut it, and are counted even if they're undone" {
+  tab = open_tab("/")
+  tab.click("Hint")
+  expect tab.is_visible("Take 4 was backward, and belongs here.")
+    and span(tab, 4) == "beats 4 to 18"
+  tab.click("Hint")
+  expect tab.is_visible("Take 4 goes on the tape, cut like this.")
+    and span(tab, 4) == "beats 9 to 16"
+  tab.click("Undo")
+  expect not tab.has_text(css("#card p"), "cut like this")
+  click_times(tab, "Hint", 5)
+  expect tab.has_text(css("#card p"), "right on par. You had 7 hints.")
 }

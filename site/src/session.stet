@@ -1,5 +1,6 @@
 // The puzzle that's on the bench, and how the player has arranged it.
 import extra/undo { History }
+import ./hint { Hint, next_hint }
 import ./hold { Grip, Hold, pulled }
 import ./puzzle { deal }
 import ./scrap { Scrap }
@@ -24,6 +25,11 @@ pub live is_finished = tape.is_finished(@song, @settled)
 pub live score = if @is_finished { some(tape.splices(@settled, @length).size) } else { none }
 pub var times_finished = 0
 
+pub var hints_used = 0
+
+// This is the latest change, if that was a hint.
+pub var fresh_hint: Hint? = none
+
 fn with_drag(take arranged: List<Scrap>, drag: Hold?) -> List<Scrap> {
   if drag is some(it) {
     arranged[it.lane] = pulled(arranged[it.lane], it.grip, it.moved_by)
@@ -42,22 +48,34 @@ pub fn lay_or_lift(lane: Int) {
   put(lane, @settled[lane].after(if @settled[lane].place.is_on_tape { :lift } else { :lay }))
 }
 
+pub fn take_hint() {
+  given = next_hint(@puzzle, @settled) else return
+  @hints_used += 1
+  put(given.lane, Scrap { ..@settled[given.lane], place: given.place })
+  @fresh_hint = given
+}
+
 fn put(lane: Int, take changed: Scrap) {
-  @held = none
   @selected = lane
   was_finished = @is_finished
   @history.change(edit @settled, it => it[lane] = changed)
   if @is_finished and not was_finished { @times_finished += 1 }
+  after_change()
 }
 
 pub fn undo_move() {
-  @held = none
   @history.undo(edit @settled)
+  after_change()
 }
 
 pub fn redo_move() {
-  @held = none
   @history.redo(edit @settled)
+  after_change()
+}
+
+fn after_change() {
+  @held = none
+  @fresh_hint = none
 }
 
 // A second finger is ignored while the first is dragging.
