@@ -53,3 +53,12 @@ main {
     linear-gradient(90deg, #ffffff24 1px, #0000 0) 0 0 / calc(400% / var(--beats)),
     linear-gradient(90deg, #ffffff10 1px, #0000 0) 0 0 / calc(100% / var(--beats));
 }
+
+.stepper {
+  display: flex;
+  align-items: center;
+  justify-content: space-between;
+  border-radius: var(--radius);
+  background: #0005;
+  white-space: nowrap;
+}

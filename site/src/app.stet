@@ -2,6 +2,7 @@ import widgets/toasts
 import ./bench { Bench }
 import ./card { Card }
 import ./cassette { Cassette }
+import ./picker { Picker }
 import ./speaker { Speaker, WebAudio }
 import ./tools { Tools }
 
@@ -15,6 +16,7 @@ view Page() {
         <p>
           "Someone taped this song five times, and the announcer talked over every take. Cut one clean copy from the scraps."
         </p>
+        <Picker/>
       </div>
       <Cassette/>
       <Card/>

@@ -2,6 +2,7 @@
 import browser
 import icons { Icon }
 import ./advice { advice }
+import ./picker
 import ./playback
 import ./session
 import ./synth
@@ -16,12 +17,15 @@ pub view Card() {
       </div>
       <div><dt>"Splices"</dt><dd>"{session.splices.size}"</dd></div>
       <div><dt>"Par"</dt><dd>"{session.puzzle.par()}"</dd></div>
+      if session.work.best is some(best) { <div><dt>"Best"</dt><dd>"{best}"</dd></div> }
     </dl>
     <p role="status">
       if session.score is some(splices) {
         <b>"One clean song!"</b>
         " {praise(splices, session.puzzle.par())}"
-        if session.hints_used > 0 { " You had {session.hints_used.with_noun("hint", "hints")}." }
+        if session.work.hints_used > 0 {
+          " You had {session.work.hints_used.with_noun("hint", "hints")}."
+        }
       } else if session.fresh_hint is some(hint) and playback.playing is none {
         "Take {session.names[hint.lane]} {hint.remedy.words}."
       } else {
@@ -32,6 +36,9 @@ pub view Card() {
       if session.is_finished {
         <button class="small" on.click={download()}>
           <Icon name={icons.download}/>"Keep a copy"
+        </button>
+        <button class="small" on.click={picker.skip_songs(1)}>
+          <Icon name={icons.skip_forward}/>"Another song"
         </button>
       } else {
         <button class="small" on.click={session.take_hint()}>

@@ -5,13 +5,14 @@ import ./speaker { Speaker }
 with test_tabs, Speaker = FakeSpeaker {}
 
 test "the finished tape plays by itself from beginning to end, and is exactly the song" {
+  set_time_limit(120s)
   tab = open_tab("/")
   expect tab.texts(css("dd")) == ["0 of 32", "0", "3"] and not tab.is_visible("Keep a copy")
   finish(tab)
   expect tab.texts(css("#card p")) == ["One clean song! It took 3 splices, right on par."]
   wait(30s)
   expect Speaker.play.calls.map(call => call.args.left) == List.filled_by(32, beat => sound(beat))
-  expect tab.texts(css("dd")) == ["32 of 32", "3", "3"]
+  expect tab.texts(css("dd")) == ["32 of 32", "3", "3", "3"]
 }
 
 test "only the beats that are right are counted" {

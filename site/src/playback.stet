@@ -52,6 +52,12 @@ pub fn stop() {
   @sounding = none
 }
 
+// This comes before another song is opened.
+pub fn eject() {
+  stop()
+  @heard = Set()
+}
+
 pub fn listen_or_stop() {
   if @playing == :alone(session.selected) { stop() } else { play(:alone(session.selected)) }
 }

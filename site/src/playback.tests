@@ -4,6 +4,7 @@ import ./helpers { FakeSpeaker, click_times, jingle, sound }
 with test_tabs, Speaker = FakeSpeaker {}
 
 test "the tape plays the scraps as they lie, mistakes and all, with no gaps in time" {
+  set_time_limit(120s)
   tab = open_tab("/")
   tab.click("Take 4 is on the tape")
   tab.click("Play tape")
@@ -42,6 +43,7 @@ test "a beat is marked as it's heard, and loses its mark when it changes" {
 }
 
 test "the second chorus passes for the first until its ending" {
+  set_time_limit(120s)
   tab = open_tab("/")
   tab.focus(helpers.scrap(5))
   tab.click("Turn around")

@@ -1,4 +1,5 @@
 // A scrap of tape, and the things that can be done to one. Every position is a whole beat.
+import json { Json }
 
 pub const take_count = 5
 
@@ -8,7 +9,7 @@ pub data Recording { take_number: Int, first: Int, chatter: List<Bool> }
 
 // How a scrap lies, in beats along the tape. Untrimmed, it would begin at `left`, and what's been
 // kept of it runs from `start` up to `end`.
-pub data Place {
+pub data Place is Json {
   left: Int,
   start: Int,
   end: Int,

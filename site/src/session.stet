@@ -1,18 +1,27 @@
 // The puzzle that's on the bench, and how the player has arranged it.
+import storage
 import extra/undo { History }
 import ./hint { Hint, next_hint }
 import ./hold { Grip, Hold, pulled }
+import ./level { Level }
 import ./puzzle { deal }
 import ./scrap { Scrap }
+import ./shelf { Shelf, SongNumber, Work }
 import ./tape
 
-pub live puzzle = deal(:jingle, 1)
+live saved = storage.slot("shelf", Shelf {}, on.outside_change: load_work())
+
+pub var level = @saved.value.level
+pub var number = @saved.value.number_at(@level)
+pub live work = @saved.value.work_on(@level, @number)
+
+pub live puzzle = deal(@level, @number)
 pub live song = @puzzle.song
 pub live length = @song.beats.size
 pub live names = tape.names(@puzzle.scraps)
 
 // A drag changes `settled` only when it's let go, so one that's interrupted leaves nothing behind.
-var settled = @puzzle.scraps
+var settled = @work.restore(@puzzle.scraps)
 pub var held: Hold? = none
 pub var selected = 0
 pub var history = History<List<Scrap>>.new()
@@ -25,8 +34,6 @@ pub live is_finished = tape.is_finished(@song, @settled)
 pub live score = if @is_finished { some(tape.splices(@settled, @length).size) } else { none }
 pub var times_finished = 0
 
-pub var hints_used = 0
-
 // This is the latest change, if that was a hint.
 pub var fresh_hint: Hint? = none
 
@@ -36,6 +43,32 @@ fn with_drag(take arranged: List<Scrap>, drag: Hold?) -> List<Scrap> {
   }
 
   arranged
+}
+
+pub fn open_level(chosen: Level) { open(chosen, @saved.value.number_at(chosen)) }
+
+pub fn skip_songs(count: Int) { open(@level, SongNumber.of(@number + count) else 1) }
+
+fn open(new_level: Level, new_number: SongNumber) {
+  @level = new_level
+  @number = new_number
+  @saved.change(it => {
+    it.level = new_level
+    it.numbers[new_level] = new_number
+  })
+
+  load_work()
+}
+
+// The history is cleared, or Undo would bring back another song or erase another tab's work.
+fn load_work() {
+  restored = @work.restore(@puzzle.scraps)
+  if restored == @settled { return }
+  @settled = restored
+  @history.clear()
+  @selected = 0
+  @held = none
+  @fresh_hint = none
 }
 
 pub fn select(lane: Int) { @selected = lane.clamp(0, @settled.size - 1) }
@@ -50,7 +83,8 @@ pub fn lay_or_lift(lane: Int) {
 
 pub fn take_hint() {
   given = next_hint(@puzzle, @settled) else return
-  @hints_used += 1
+  key = (@level, @number)
+  @saved.change(it => it.works.get_or_insert(key, Work {}).hints_used += 1)
   put(given.lane, Scrap { ..@settled[given.lane], place: given.place })
   @fresh_hint = given
 }
@@ -60,6 +94,12 @@ fn put(lane: Int, take changed: Scrap) {
   was_finished = @is_finished
   @history.change(edit @settled, it => it[lane] = changed)
   if @is_finished and not was_finished { @times_finished += 1 }
+  after_change()
+}
+
+pub fn start_over() {
+  dealt = @puzzle.scraps
+  @history.change(edit @settled, it => it = dealt)
   after_change()
 }
 
@@ -76,6 +116,10 @@ pub fn redo_move() {
 fn after_change() {
   @held = none
   @fresh_hint = none
+  key = (@level, @number)
+  places = @settled.map(scrap => scrap.place)
+  finished_in = @score
+  @saved.change(it => it.works.get_or_insert(key, Work {}).record(places, finished_in))
 }
 
 // A second finger is ignored while the first is dragging.

@@ -25,12 +25,3 @@
 .chosen small { color: inherit }
 button[aria-pressed="true"] { background: var(--take); color: var(--ink) }
 .history { display: flex; margin-left: auto }
-
-.stepper {
-  display: flex;
-  align-items: center;
-  justify-content: space-between;
-  border-radius: var(--radius);
-  background: #0005;
-  white-space: nowrap;
-}

@@ -42,6 +42,7 @@ pub view Tools() {
       >
         <Icon name={icons.redo_2}/>
       </button>
+      <button class="ghost" on.click={session.start_over()}>"Start over"</button>
     </div>
   </section>
 }
