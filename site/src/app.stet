@@ -2,6 +2,8 @@ import widgets/toasts
 import ./bench { Bench }
 import ./card { Card }
 import ./cassette { Cassette }
+import ./help { Help }
+import ./keys
 import ./picker { Picker }
 import ./speaker { Speaker, WebAudio }
 import ./tools { Tools }
@@ -9,7 +11,7 @@ import ./tools { Tools }
 with Speaker = WebAudio {}
 
 view Page() {
-  <main class="dark">
+  <main class="dark" on.keydown={keys.press(event)}>
     <header class="top">
       <div class="intro">
         <h1><span>"Splice"</span>" the Radio Song"</h1>
@@ -17,6 +19,7 @@ view Page() {
           "Someone taped this song five times, and the announcer talked over every take. Cut one clean copy from the scraps."
         </p>
         <Picker/>
+        <div class="row"><Help/></div>
       </div>
       <Cassette/>
       <Card/>

@@ -81,3 +81,12 @@ test "a second finger doesn't end the first one's drag" {
   tab.finger_up()
   expect span(tab, 3) == "beats 8 to 23" and span(tab, 4) == "beats 12 to 26"
 }
+
+test "Escape or Undo in the middle of a drag puts the scrap back" {
+  tab = open_tab("/")
+  pull(tab, 8.0, 12.0)
+  tab.press(each("escape", "ctrl+z"))
+  tab.point_at(css(track), x_of(tab, 14.0), 25.0)
+  tab.pointer_up()
+  expect span(tab, 3) == "beats 4 to 19" and tab.is_disabled("Undo")
+}

@@ -1,0 +1,59 @@
+// The keyboard shortcuts.
+import widgets/shortcuts { Command }
+import ./playback
+import ./session
+
+pub table Shortcut | keys: Str     | label: Str {
+  play             | "space"       | "Play the tape, or stop"
+  listen           | "l"           | "Listen to the scrap"
+  compare          | "c"           | "Compare it with the tape"
+  turn             | "r"           | "Turn it around"
+  previous         | "up"          | "Select the scrap above"
+  next             | "down"        | "Select the scrap below"
+  slide_left       | "left"        | "Slide it left"
+  slide_right      | "right"       | "Slide it right"
+  start_left       | "a"           | "Move its start left"
+  start_right      | "s"           | "Move its start right"
+  end_left         | "d"           | "Move its end left"
+  end_right        | "f"           | "Move its end right"
+  undo             | "mod+z"       | "Undo a move"
+  redo             | "mod+shift+z" | "Redo a move"
+  lay              | "t"           | "Put it on or off the tape"
+  cancel           | "escape"      | "Cancel a drag"
+}
+
+pub const commands = Shortcut.all.map(id => Command { id, label: id.label, keys: id.keys })
+
+var listener = shortcuts.Listener()
+
+pub fn press(event: KeyEvent) {
+  // Space still presses the control that has the focus.
+  if event.key == " " and not Window.find("button:focus, input:focus", "").is_empty() { return }
+  if @listener.press(event, commands) is some(shortcut) { run(shortcut) }
+}
+
+fn run(shortcut: Shortcut) {
+  match shortcut {
+    :play => if playback.playing is none { playback.play(:tape(0)) } else { playback.stop() }
+    :listen => playback.listen_or_stop()
+    :compare => playback.compare_or_stop()
+    :turn => session.turn_around()
+    :previous => go_to(session.selected - 1)
+    :next => go_to(session.selected + 1)
+    :slide_left => session.nudge(:middle, -1)
+    :slide_right => session.nudge(:middle, 1)
+    :start_left => session.nudge(:start, -1)
+    :start_right => session.nudge(:start, 1)
+    :end_left => session.nudge(:end, -1)
+    :end_right => session.nudge(:end, 1)
+    :undo => session.undo_move()
+    :redo => session.redo_move()
+    :lay => session.lay_or_lift(session.selected)
+    :cancel => session.cancel_drag()
+  }
+}
+
+fn go_to(lane: Int) {
+  session.select(lane)
+  Window.focus("scrap-{session.selected}")
+}

@@ -1,0 +1,54 @@
+import test_tabs { css, open_tab, wait }
+import ./helpers { FakeSpeaker, scrap, sound, span }
+import ./speaker { Speaker }
+
+with test_tabs, Speaker = FakeSpeaker {}
+
+test "a song can be finished from the keyboard" {
+  tab = open_tab("/")
+  presses = [
+    ("down", 9), ("r", 1), ("right", 2), ("s", 3), ("up", 1), ("r", 1), ("left", 8), ("s", 3),
+    ("up", 1), ("right", 9), ("s", 2),
+  ]
+  for (key, times) in presses {
+    for _ in 0..times { tab.press(key) }
+  }
+
+  expect tab.is_visible("One clean song!") and tab.is_focused(scrap(3))
+}
+
+test "the other keys do what the help says" {
+  tab = open_tab("/")
+  for (key, beats) in [
+    ("s", "2 to 12"), ("d", "2 to 11"), ("a", "1 to 11"), ("f", "1 to 12"), ("ctrl+z", "1 to 11"),
+    ("ctrl+shift+z", "1 to 12"),
+  ] {
+    tab.press(key)
+    expect span(tab, 1) == "beats {beats}"
+  }
+
+  for key in ["down", "l", "c"] { tab.press(key) }
+  expect Speaker.play.calls.map(call => call.args.left)
+    == [sound(12), sound(10, chatter_of_take: 1)]
+  tab.press("t")
+  expect tab.is_checked("Take 2 is on the tape")
+}
+
+test "Space plays and stops, unless a button has the focus" {
+  tab = open_tab("/")
+  tab.press("space")
+  wait(1s)
+  expect tab.is_visible("Stop")
+  tab.press("space")
+  tab.press_in("Slide right", "space")
+  expect tab.is_visible("Play tape") and span(tab, 1) == "beats 2 to 13"
+}
+
+test "keys do nothing while the help is open" {
+  tab = open_tab("/")
+  tab.click("How to play")
+  expect tab.has_text(css("dialog"), "Slide it right")
+  tab.press("right")
+  tab.press("escape")
+  expect tab.count(css("dialog")) == 0 and span(tab, 1) == "beats 1 to 12"
+}
