@@ -13,7 +13,13 @@
 }
 
 /* A desk at night, under one lamp. */
-body { background: radial-gradient(1100px 520px at 50% 0, #4d321f, #0000) no-repeat #1a130f }
+body {
+  min-height: 100dvh;
+  background: radial-gradient(1100px 520px at 50% 0, #4d321f, #0000) no-repeat #1a130f;
+}
+
+/* This keeps a scrap that gets the focus clear of the tools. */
+html { scroll-padding-bottom: 170px }
 
 main {
   display: grid;

@@ -1,3 +1,5 @@
+.with-notes { --melody-display: inline; --waveform-opacity: 0.13 }
+
 .top {
   display: grid;
   grid-template-columns: minmax(0, 1fr) minmax(220px, 320px) minmax(0, 1fr);
@@ -18,4 +20,12 @@ h1 span { color: #f4b04f }
 
 @media (max-width: 960px) {
   .top { grid-template-columns: minmax(0, 1fr) minmax(130px, 36%) }
+}
+
+/* On a phone, the title sits beside the cassette, and everything else has the full width. */
+@media (max-width: 600px) {
+  .top { row-gap: 8px }
+  .intro { display: contents }
+  .intro > :global(:not(h1)) { grid-column: 1 / -1 }
+  .top > :global(.cassette) { grid-area: 1 / 2 }
 }

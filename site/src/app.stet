@@ -1,3 +1,4 @@
+import storage
 import widgets/toasts
 import ./bench { Bench }
 import ./card { Card }
@@ -10,8 +11,11 @@ import ./tools { Tools }
 
 with Speaker = WebAudio {}
 
+// With the melody drawn on each scrap, the game can be played by eye.
+live shows_notes = storage.slot("shows_notes", false)
+
 view Page() {
-  <main class="dark" on.keydown={keys.press(event)}>
+  <main class="dark" class.with-notes={@shows_notes.value} on.keydown={keys.press(event)}>
     <header class="top">
       <div class="intro">
         <h1><span>"Splice"</span>" the Radio Song"</h1>
@@ -19,7 +23,18 @@ view Page() {
           "Someone taped this song five times, and the announcer talked over every take. Cut one clean copy from the scraps."
         </p>
         <Picker/>
-        <div class="row"><Help/></div>
+        <div class="row">
+          <Help/>
+          <label>
+            <input
+              type="checkbox"
+              role="switch"
+              checked={@shows_notes.value}
+              on.change={@shows_notes.set(checked)}
+            />
+            "Show the notes"
+          </label>
+        </div>
       </div>
       <Cassette/>
       <Card/>

@@ -1,4 +1,7 @@
-import test_tabs { css, open_tab }
+import test_tabs { css, open_blank_tab, open_tab }
+import ./helpers { jingle }
+import ./scrap { Frame }
+import ./sketch
 
 with test_tabs
 
@@ -8,4 +11,46 @@ test "the page opens with five scraps, and only the opening on the tape" {
   expect tab.count(css(".off .scrap")) == 4
   expect tab.count(css(".tape .take-1")) > 0 and tab.count(css(".tape .take-2")) == 0
   expect tab.count(css(".splice")) == 0
+}
+
+test "the notes show only when they're asked for, and the choice is remembered" {
+  tab = open_tab("/")
+  expect not tab.is_visible(css(".tape .melody"))
+  tab.click("Show the notes")
+  tab.reload()
+  expect tab.is_visible(css(".tape .melody"))
+}
+
+test "a scrap is drawn from the beats that it has, in the order that they'd play" {
+  tab = open_tab("/")
+  helpers.arrange(tab, 4, trim: 12)
+  frames = [5, 4, 3].map(beat => some(Frame {
+    take_number: 4,
+    beat,
+    is_backward: true,
+    has_chatter: beat > 3,
+  }))
+
+  expect tab.attribute(css("#scrap-3 .melody"), "d") == sketch.melody(jingle, frames)
+  expect tab.attribute(css("#scrap-3 .waveform"), "d") == sketch.waveform(jingle, frames)
+}
+
+test "the beats that another scrap covers are shaded" {
+  tab = open_tab("/")
+  helpers.arrange(tab, 2, slide: -1)
+  expect tab.count(css("#scrap-0 .covered")) == 3 and tab.count(css(".covered")) == 3
+}
+
+test "the longest song fits a phone, where only the mat scrolls sideways" {
+  tab = open_blank_tab()
+  tab.add_touch_screen()
+  tab.resize(360, 740)
+  tab.visit("/")
+  tab.click("Extended")
+  expect not tab.overflows_horizontally(css("html")) and tab.overflows_horizontally(css(".bench"))
+}
+
+test "nothing that's pressed at random breaks the page" {
+  set_time_limit(120s)
+  open_tab("/").run_random_steps(80)
 }

@@ -13,7 +13,7 @@
   --right-margin: 18px;
   --lane-height: 54px;
   position: relative;
-  min-width: calc(var(--margin) + var(--beats) * 13px);
+  min-width: calc(var(--margin) + var(--right-margin) + var(--beats) * 8px);
   padding: 10px var(--right-margin) 12px 0;
 }
 
@@ -21,7 +21,9 @@
 
 .tape { height: 60px }
 .tape button { width: 100%; height: 48px; padding-inline: 4px; font-weight: 700 }
-.tape .track { cursor: pointer }
+.tape button :global(svg) { fill: currentColor }
+.tape .track { display: grid; place-items: center end; cursor: pointer }
+.blank { margin-right: 18px; color: #7f978d; font: italic 1.3rem var(--font-hand) }
 .tape .track { background: #0b1512; box-shadow: 0 0 0 3px #0b1512, 0 0 0 4px #ffffff30 }
 .finished .track { box-shadow: 0 0 0 3px #ffe9a6, 0 0 30px #ffc94d; transition: box-shadow 0.6s }
 
@@ -36,15 +38,16 @@
   transform: translateX(-50%) skewX(-6deg);
 }
 
-.ruler { margin-bottom: 8px; color: #b5cbc2; font-size: 0.78rem }
+.ruler { margin-bottom: 8px }
+.ruler, .caption { white-space: nowrap; color: #b5cbc2; font-size: 0.78rem }
 .bars, .marks { display: grid; grid-auto-flow: column; grid-auto-columns: minmax(0, 1fr) }
 .bars button { padding: 3px 6px; border-left: 1px solid #fff5; border-radius: 0; text-align: left }
 .bars button:hover { background: #fff2 }
 
-.marks { height: 32px; padding-top: 4px; place-items: center }
-.mark { display: grid; color: var(--bad) }
+.marks { height: 32px; padding-top: 4px; align-items: center }
+.mark { display: grid; justify-items: center; color: var(--bad) }
 .mark.right { color: var(--good) }
-.mark :global(svg) { width: 14px; height: 14px; stroke-width: 3.2 }
+.mark :global(svg) { width: 100%; max-width: 14px; height: 14px; stroke-width: 3.2 }
 
 .over-tracks {
   position: absolute;
@@ -66,5 +69,6 @@
 @keyframes sweep { to { translate: 100% } }
 
 @media (max-width: 760px) {
-  .mat { --margin: 92px; --right-margin: 10px }
+  .mat { --margin: 102px; --right-margin: 10px }
+  .tape button { flex-direction: column; gap: 0 }
 }

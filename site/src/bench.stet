@@ -27,7 +27,7 @@ fn play_from(event: PointerEvent) {
 
 view Ruler() {
   <div class="lane ruler">
-    <div class="margin">"Play from beat"</div>
+    <div class="margin">"Play from"</div>
     <div class="bars">
       for bar in 0..session.length / beats_per_bar {
         at = bar * beats_per_bar
@@ -57,6 +57,7 @@ view Tape() {
       </button>
     </div>
     <div class="track" on.click={play_from(event)}>
+      <span class="blank">"Your tape"</span>
       <Strip frames={session.frames}/>
       for at in session.splices { <div class="splice" style.left="{percent(at)}%"></div> }
     </div>
@@ -65,7 +66,7 @@ view Tape() {
 
 view Marks() {
   <div class="lane">
-    <div class="margin"></div>
+    <div class="margin caption">"On the tape"</div>
     <div class="marks">
       for at, mark in playback.marks key at {
         <div>

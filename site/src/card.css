@@ -28,5 +28,7 @@ button { border: 1px solid var(--ink); background: none; color: var(--ink) }
 button:hover { background: var(--ink); color: var(--paper) }
 
 @media (max-width: 960px) {
-  .inlay { grid-column: 1 / -1 }
+  .inlay { grid-column: 1 / -1; min-height: 192px }
+  p { font-size: 0.95rem }
+  p b { font-size: 1.15rem }
 }

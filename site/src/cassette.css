@@ -39,3 +39,7 @@ text { fill: var(--ink); text-anchor: middle }
 
 @keyframes wind { to { rotate: -360deg } }
 @keyframes jabber { from { rotate: -1deg } to { rotate: 1deg; scale: 1.03 } }
+
+@media (max-width: 600px) {
+  .patter { padding: 4px 8px; font-size: 0.75rem }
+}

@@ -1,7 +1,7 @@
 .lane { height: var(--lane-height) }
 .name { flex: 1; color: var(--take); font-weight: 700; white-space: nowrap; cursor: pointer }
-.name input { --primary: var(--take); accent-color: var(--take) }
-.track { overflow-x: clip; overflow-clip-margin: 4px }
+.name input:checked { border-color: var(--take); background-color: var(--take) }
+.track { overflow: clip; overflow-clip-margin: 5px }
 
 .listen { flex: none; border: 1px solid var(--take); border-radius: 50%; background: none; color: var(--take) }
 .listen:hover, .listen[aria-pressed="true"] { background: var(--take); color: var(--ink) }
@@ -17,6 +17,10 @@
 /* A scrap that's off the tape lies flat and dull. */
 .off .scrap { box-shadow: none }
 .off .scrap :global(.strip) { filter: saturate(0.6) brightness(0.68) }
+
+/* The beats that lie under another scrap are in its shadow. */
+.scrap { display: grid; grid-template-columns: repeat(var(--kept), 1fr) }
+.covered { z-index: 1; background: linear-gradient(#0008, #0003) }
 
 /* A grip reaches outside its scrap, so that even a single beat can be taken by an end. */
 .grip { --outside: 8px; position: absolute; z-index: 2; inset-block: 0; cursor: ew-resize }

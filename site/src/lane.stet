@@ -5,6 +5,7 @@ import ./playback
 import ./scrap { Scrap }
 import ./session
 import ./strip { Strip, percent }
+import ./tape
 
 // How many pixels of each end are for trimming. lane.css draws the grips to match.
 const grip_width = 12.0
@@ -81,6 +82,7 @@ pub view Lane(lane: Int, scrap: Scrap) {
         aria-valuetext={place.span()}
         style.left="{percent(place.start)}%"
         style.width="{percent(place.length())}%"
+        style.--kept={place.length()}
         on.focus={session.select(lane)}
         on.pointerdown={grab(lane, event)}
         // This handler makes the scrap keep hold of the pointer. The track does the measuring.
@@ -89,6 +91,11 @@ pub view Lane(lane: Int, scrap: Scrap) {
         on.pointercancel={session.cancel_drag()}
       >
         <Strip frames={List.filled_by(place.length(), i => scrap.frame_at(place.start + i))}/>
+        for at in place.start..place.end {
+          if place.is_on_tape and tape.lane_at(session.scraps, at) != lane {
+            <div class="covered" style.grid-column={at - place.start + 1}></div>
+          }
+        }
         <div class="grip first"></div>
         <div class="grip last"></div>
       </div>

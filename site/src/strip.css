@@ -33,3 +33,7 @@ svg { position: absolute; inset: 0; width: 100%; height: 100% }
   stroke: var(--ink);
   stroke-width: 8;
 }
+
+@media (max-width: 760px) {
+  .chatter span { padding: 1px; font-size: 8px }
+}
