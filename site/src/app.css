@@ -24,7 +24,7 @@ h1 span { color: #f4b04f }
 
 /* On a phone, the title sits beside the cassette, and everything else has the full width. */
 @media (max-width: 600px) {
-  .top { row-gap: 8px }
+  .top { row-gap: 8px; font-size: 0.85rem }
   .intro { display: contents }
   .intro > :global(:not(h1)) { grid-column: 1 / -1 }
   .top > :global(.cassette) { grid-area: 1 / 2 }

@@ -56,7 +56,8 @@ view Tape() {
         if is_playing { "Stop" } else { "Play tape" }
       </button>
     </div>
-    <div class="track" on.click={play_from(event)}>
+    // The ruler's buttons do this job for the keyboard.
+    <div class="track" role="presentation" on.click={play_from(event)}>
       <span class="blank">"Your tape"</span>
       <Strip frames={session.frames}/>
       for at in session.splices { <div class="splice" style.left="{percent(at)}%"></div> }

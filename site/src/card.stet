@@ -26,7 +26,7 @@ pub view Card() {
         if session.work.hints_used > 0 {
           " You had {session.work.hints_used.with_noun("hint", "hints")}."
         }
-      } else if session.fresh_hint is some(hint) and playback.playing is none {
+      } else if session.fresh_hint is some(hint) {
         "Take {session.names[hint.lane]} {hint.remedy.words}."
       } else {
         {advice(session.scraps, playback.marks, playback.playing)}

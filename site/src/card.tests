@@ -56,3 +56,14 @@ test "hints line a scrap up and then cut it, and are counted even if they're und
   click_times(tab, "Hint", 5)
   expect tab.has_text(css("#card p"), "right on par. You had 7 hints.")
 }
+
+test "a hint is explained while the tape plays, and gives way to advice at the next listen" {
+  tab = open_tab("/")
+  tab.click("Play tape")
+  tab.click("Hint")
+  expect tab.has_text(css("#card p"), "belongs here")
+  tab.click("Play from beat 5")
+  wait(1s)
+  tab.click("Stop")
+  expect tab.has_text(css("#card p"), "The announcer talks over beat 5.")
+}

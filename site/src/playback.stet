@@ -26,6 +26,7 @@ pub action play(chosen: Program) {
   restart if running
 
   if not Speaker.reset() { toasts.show("This browser can't make sound.") }
+  session.dismiss_hint()
   @playing = chosen
   @sounding = none
   var due = now() + lead / 2.0
@@ -76,7 +77,7 @@ task compare_the_selected_scrap {
 // was due, so that beats never pile up on each other.
 fn send(cue: Cue, due: F64) -> F64 {
   left = synth.sound_of(session.song, cue.left)
-  right = if cue.right == cue.left { left } else { synth.sound_of(session.song, cue.right) }
+  right = if cue.right == cue.left { copy left } else { synth.sound_of(session.song, cue.right) }
   start = max(due, now())
   Speaker.play(left, right, start)
   start

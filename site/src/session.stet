@@ -34,7 +34,7 @@ pub live is_finished = tape.is_finished(@song, @settled)
 pub live score = if @is_finished { some(tape.splices(@settled, @length).size) } else { none }
 pub var times_finished = 0
 
-// This is the latest change, if that was a hint.
+// A hint is explained until the player next moves or plays something.
 pub var fresh_hint: Hint? = none
 
 fn with_drag(take arranged: List<Scrap>, drag: Hold?) -> List<Scrap> {
@@ -88,6 +88,8 @@ pub fn take_hint() {
   put(given.lane, Scrap { ..@settled[given.lane], place: given.place })
   @fresh_hint = given
 }
+
+pub fn dismiss_hint() { @fresh_hint = none }
 
 fn put(lane: Int, take changed: Scrap) {
   @selected = lane
