@@ -1,4 +1,10 @@
 import ./scrap { Recording }
+import ./shelf { last_song }
+
+// A test that calls this runs once for every puzzle that the page offers.
+fn each_puzzle() -> Puzzle {
+  deal(each(Level.jingle, Level.single, Level.extended), each(1..=last_song))
+}
 
 fn clean_beats(recording: Recording) -> List<Int> {
   List
@@ -6,7 +12,8 @@ fn clean_beats(recording: Recording) -> List<Int> {
     .filter(beat => not recording.chatter[beat - recording.first])
 }
 
-test "each level has its length, its scraps and its par" (number: u16) {
+test "each level has its length, its scraps and its par" {
+  number = each(1..=last_song)
   sizes = Level.all.map(level => {
     puzzle = deal(level, number)
     (puzzle.song.beats.size, puzzle.scraps.size, puzzle.par())
@@ -15,11 +22,8 @@ test "each level has its length, its scraps and its par" (number: u16) {
   expect sizes == [(32, 5, 3), (48, 7, 6), (64, 10, 9)]
 }
 
-test "there are five takes, all talked over, and none has a beat twice" (
-  level: Level,
-  number: u16,
-) {
-  recordings = deal(level, number).scraps.map(scrap => scrap.recording)
+test "there are five takes, all talked over, and none has a beat twice" {
+  recordings = each_puzzle().scraps.map(scrap => scrap.recording)
   expect Set.of(recordings.map(recording => recording.take_number)) == Set.of([1, 2, 3, 4, 5])
   expect recordings.all(recording => recording.chatter.has(true))
   for i in 1..recordings.size {
@@ -29,11 +33,8 @@ test "there are five takes, all talked over, and none has a beat twice" (
   }
 }
 
-test "only the opening starts in its place, and some scraps run backward" (
-  level: Level,
-  number: u16,
-) {
-  scraps = deal(level, number).scraps
+test "only the opening starts in its place, and some scraps run backward" {
+  scraps = each_puzzle().scraps
   expect scraps[0].recording.first == 0
   expect scraps[0].place == Place { left: 0, start: 0, end: scraps[0].size(), is_on_tape: true }
   expect scraps[1..].all(
@@ -42,11 +43,8 @@ test "only the opening starts in its place, and some scraps run backward" (
   expect scraps.count(scrap => scrap.place.is_backward) >= 2
 }
 
-test "the scraps at each splice share three clean beats to match by ear" (
-  level: Level,
-  number: u16,
-) {
-  puzzle = deal(level, number)
+test "the scraps at each splice share three clean beats to match by ear" {
+  puzzle = each_puzzle()
   for at in tape.splices(puzzle.answer, puzzle.song.beats.size) {
     sides = [at - 1, at].map(beat => {
       lane = tape.lane_at(puzzle.answer, beat) else panic("the answer has a gap")
@@ -57,8 +55,8 @@ test "the scraps at each splice share three clean beats to match by ear" (
   }
 }
 
-test "some scrap fits a wrong place for four beats, and then doesn't" (level: Level, number: u16) {
-  puzzle = deal(level, number)
+test "some scrap fits a wrong place for four beats, and then doesn't" {
+  puzzle = each_puzzle()
   var has_false_fit = false
   for dealt in puzzle.scraps {
     forward = if dealt.place.is_backward { dealt.after(:reverse) } else { dealt }
@@ -73,4 +71,15 @@ test "some scrap fits a wrong place for four beats, and then doesn't" (level: Le
   }
 
   expect has_false_fit
+}
+
+test "the player's own moves can reach the answer" {
+  puzzle = each_puzzle()
+  for lane, goal in puzzle.answer {
+    var scrap = puzzle.scraps[lane]
+    if scrap.place.is_backward { scrap = scrap.after(:reverse) }
+    if goal.place.is_on_tape { scrap = scrap.after(:lay) }
+    scrap = scrap.after(:slide(goal.place.left))
+    expect scrap.after(:trim_start(goal.place.start)).after(:trim_end(goal.place.end)) == goal
+  }
 }
