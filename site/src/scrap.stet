@@ -55,6 +55,11 @@ pub fn Scrap.untrimmed_frame_at(self, at: Int) -> Frame? {
 
 pub fn Scrap.frame_at(self, at: Int) -> Frame? {
   claim (result is not none) == (@place.start <= at < @place.end)
+  claim if result is some(frame) {
+    frame.is_backward == @place.is_backward
+      and frame.has_chatter == @recording.chatter[frame.beat - @recording.first]
+      and (frame.is_backward or frame.beat - @recording.first == at - @place.left)
+  }
 
   if @place.start <= at < @place.end { @untrimmed_frame_at(at) } else { none }
 }

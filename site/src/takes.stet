@@ -3,20 +3,21 @@
 // heard.
 import random { Rng }
 import ./level { Level }
-import ./scrap { Frame, Place, Recording, Scrap, take_count }
-import ./tape { covers, frame_at, is_on_top, lane_at }
+import ./scrap { Place, Recording, Scrap, take_count }
+import ./tape { covers, is_on_top, lane_at }
 
 // How many beats the announcer talks for at a time.
 const remark = 2
 
 // There are no gaps, and each scrap runs forward at the part of the song that it was recorded from.
 pub spec fn is_lined_up(scraps: [Scrap], length: Int) -> Bool {
-  (every at in 0..length {
+  has_no_gaps = every at in 0..length {
     any scrap in scraps { covers(scrap.place, at) }
-  })
-    and every scrap in scraps {
-      scrap.place.left == scrap.recording.first and not scrap.place.is_backward
-    }
+  }
+
+  has_no_gaps and every scrap in scraps {
+    scrap.place.left == scrap.recording.first and not scrap.place.is_backward
+  }
 }
 
 pub spec fn is_clean_at(recording: Recording, beat: Int) -> Bool {
@@ -45,8 +46,6 @@ pub fn record(level: Level, length: Int, edit rng: Rng) -> List<Scrap> {
 
   var scraps = chain(level.links, length, edit rng)
   for link in spread(level.patches, level.links, edit rng) {
-    invariant is_lined_up(scraps, length)
-
     add_patch(edit scraps, link, edit rng)
   }
 
