@@ -54,3 +54,10 @@ test "nothing that's pressed at random breaks the page" {
   set_time_limit(120s)
   open_tab("/").run_random_steps(80)
 }
+
+test "what's trimmed off is still drawn, as it was" {
+  tab = open_tab("/")
+  whole = tab.attribute(css("#scrap-3 .waveform"), "d")
+  helpers.arrange(tab, 4, trim: 3)
+  expect tab.attribute(css("#track-3 .offcuts .waveform"), "d") == whole
+}

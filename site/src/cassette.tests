@@ -14,3 +14,10 @@ test "the cassette runs while the tape plays, and the announcer shows only while
     expect tab.count(css(".running")) == 1 and tab.count(css(".patter")) == patter_count
   }
 }
+
+test "halfway through the song, the spools are the same size" {
+  tab = open_tab("/")
+  tab.click("Play from beat 17")
+  wait(200ms)
+  expect tab.count(css(`.spool[r="47"]`)) == 2
+}

@@ -93,3 +93,12 @@ test "a browser with no sound says so" {
   tab.click("Play tape")
   expect tab.is_visible("This browser can't make sound.")
 }
+
+test "a click on the tape plays from that beat" {
+  tab = open_tab("/")
+  track = css(".tape .track")
+  tab.point_at(track, tab.bounding_box(track).width * 6.7 / 32.0, 30.0)
+  tab.pointer_down()
+  tab.pointer_up()
+  expect Speaker.play.calls[0].args.left == sound(6)
+}

@@ -81,3 +81,11 @@ test "the game goes on when there's no room to save it" {
   tab.click("Another song")
   expect tab.is_visible("Song 2")
 }
+
+test "going back a song finds it as it was left" {
+  tab = open_tab("/")
+  arrange(tab, 3, slide: 1)
+  tab.click("Next song")
+  tab.click("Previous song")
+  expect tab.is_disabled("Previous song") and span(tab, 3) == "beats 5 to 20"
+}
