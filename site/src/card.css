@@ -16,7 +16,7 @@
 .finished { border-color: #22804d; background: #ffe9a6; box-shadow: 0 0 44px #ffc94d77 }
 .finished .row { justify-content: end }
 
-dl { display: flex; gap: 0 26px; margin: 0; padding-bottom: 6px; border-bottom: 1px solid #2a1a1240 }
+dl { display: flex; gap: 0 6%; margin: 0; padding-bottom: 6px; border-bottom: 1px solid #2a1a1240 }
 dl > div { display: block }
 dt { color: #6b5540; font-size: 0.7rem; letter-spacing: 0.08em; text-transform: uppercase; white-space: nowrap }
 dd { margin: 0; font: 800 1.3rem/1.2 var(--font-heading); white-space: nowrap }
