@@ -1,0 +1,99 @@
+// Opens the built site in a headless Chromium, and talks to that by the DevTools protocol.
+import { spawn } from "node:child_process"
+import { once } from "node:events"
+import { mkdtemp, readFile, rm } from "node:fs/promises"
+import { createServer } from "node:http"
+import { tmpdir } from "node:os"
+import { extname, join } from "node:path"
+
+const timeLimitMs = 120_000
+const contentTypes = { ".html": "text/html", ".js": "text/javascript", ".css": "text/css" }
+
+// `prelude` is a script to run before the page's own. `work` is given a function that calls a
+// function in the page, with some arguments, and returns its result.
+export async function withPage(site, prelude, work) {
+  const server = await serve(site)
+  const profile = await mkdtemp(join(tmpdir(), "splice-"))
+  const browser = launch(profile)
+  const closed = once(browser, "close")
+  const send = connect(browser)
+  try {
+    const { targetId } = await send("Target.createTarget", { url: "about:blank" })
+    const { sessionId } = await send("Target.attachToTarget", { targetId, flatten: true })
+    const tab = (method, params) => send(method, params, sessionId)
+    await tab("Page.enable")
+    await tab("Page.addScriptToEvaluateOnNewDocument", { source: prelude })
+    await tab("Page.navigate", { url: `http://127.0.0.1:${server.address().port}/` })
+    await work((task, ...args) => evaluate(tab, `(${task})(...${JSON.stringify(args)})`))
+  } finally {
+    // Chromium may go before it has answered.
+    await Promise.allSettled([send("Browser.close"), closed])
+    server.close()
+    await rm(profile, { recursive: true, maxRetries: 10 })
+  }
+}
+
+async function serve(site) {
+  const server = createServer(async (request, response) => {
+    const { pathname } = new URL(request.url, "http://127.0.0.1")
+    const file = join(site, pathname === "/" ? "index.html" : pathname)
+    const body = await readFile(file).catch(() => null)
+    const type = contentTypes[extname(file)] ?? "application/octet-stream"
+    response.writeHead(body ? 200 : 404, { "content-type": type }).end(body)
+  })
+
+  await once(server.listen(0, "127.0.0.1"), "listening")
+  return server
+}
+
+// This follows the same settings as Stet's own page tests.
+function launch(profile) {
+  const { CHROME, CHROME_PATH, STET_NO_BROWSER_SANDBOX } = process.env
+  const flags = [
+    "--headless",
+    "--remote-debugging-pipe",
+    "--disable-background-networking",
+    `--user-data-dir=${profile}`,
+  ]
+  if (STET_NO_BROWSER_SANDBOX === "1") flags.push("--no-sandbox")
+  return spawn(CHROME ?? CHROME_PATH ?? "chromium", flags, {
+    stdio: ["ignore", "ignore", "ignore", "pipe", "pipe"],
+    timeout: timeLimitMs,
+  })
+}
+
+// Gives a function that sends a command and waits for its answer. A zero byte ends each message.
+function connect(browser) {
+  const [commands, answers] = browser.stdio.slice(3)
+  const waiting = new Map()
+  let lastId = 0
+  let unread = ""
+  answers.setEncoding("utf8").on("data", text => {
+    const messages = (unread + text).split("\0")
+    unread = messages.pop()
+    for (const answer of messages.map(json => JSON.parse(json))) waiting.get(answer.id)?.(answer)
+  })
+
+  const stopped = new Promise(resolve => {
+    const giveUp = () => resolve({ error: { message: "Chromium stopped, or ran out of time" } })
+    browser.on("exit", giveUp)
+    commands.on("error", giveUp)
+    answers.on("error", giveUp)
+  })
+
+  return async (method, params = {}, sessionId) => {
+    const id = ++lastId
+    const answered = new Promise(resolve => waiting.set(id, resolve))
+    commands.write(JSON.stringify({ id, method, params, sessionId }) + "\0")
+    const { result, error } = await Promise.race([answered, stopped])
+    if (error) throw new Error(`${method}: ${error.message}`)
+    return result
+  }
+}
+
+async function evaluate(tab, expression) {
+  const options = { expression, awaitPromise: true, returnByValue: true }
+  const { result, exceptionDetails } = await tab("Runtime.evaluate", options)
+  if (exceptionDetails) throw new Error(result.description)
+  return result.value
+}

@@ -1,0 +1,114 @@
+// Runs in the page before its own script, and records what would reach the loudspeakers.
+//
+// The page's AudioContext becomes an offline one, so Chromium renders the page's real buffers, nodes
+// and start times, but into memory. Its clock and the page's timers move only when the test says,
+// and together, so a slow machine records just what a fast one does.
+{
+  const longestSeconds = 60
+
+  // Web Audio can pause only between blocks of 128 samples.
+  const samplesPerStep = 5 * 128
+
+  let context, rendering, download
+  let isAwake = false
+  let rendered = 0
+  let clockMs = 0
+  let lastTimer = 0
+  const timers = new Map()
+
+  window.AudioContext = class extends OfflineAudioContext {
+    constructor({ sampleRate = 48_000 } = {}) {
+      if (context) throw new Error("the page made a second AudioContext")
+      super(2, longestSeconds * sampleRate, sampleRate)
+      context = this
+    }
+
+    // As on a phone, nothing plays until the page asks for it.
+    async resume() {
+      isAwake = true
+    }
+  }
+
+  window.setTimeout = (run, ms = 0) => {
+    timers.set(++lastTimer, { run, dueMs: clockMs + ms })
+    return lastTimer
+  }
+
+  window.clearTimeout = id => timers.delete(id)
+
+  // A download is kept here, and isn't written to the disk.
+  URL.createObjectURL = file => {
+    download = file
+    return "blob:kept"
+  }
+
+  async function step() {
+    if (!isAwake) throw new Error("the page didn't wake its AudioContext")
+    rendered += samplesPerStep
+
+    // The time is rounded up to a block, so half a sample less is safe from a float's error.
+    const paused = context.suspend((rendered - 0.5) / context.sampleRate)
+    carryOn()
+    await paused
+    clockMs += (1000 * samplesPerStep) / context.sampleRate
+    for (const [id, timer] of [...timers]) {
+      if (timer.dueMs <= clockMs && timers.delete(id)) timer.run()
+    }
+
+    await settle()
+  }
+
+  function carryOn() {
+    if (rendering) OfflineAudioContext.prototype.resume.call(context)
+    else rendering = context.startRendering()
+  }
+
+  // Lets the page finish what it's doing.
+  const settle = () => scheduler.postTask(() => {}, { priority: "background" })
+
+  const nextFrame = () => new Promise(requestAnimationFrame)
+
+  window.recorder = {
+    // Focuses and clicks the control that has this name.
+    async press(name) {
+      while (!document.querySelector("main")) await nextFrame()
+      const control = [...document.querySelectorAll("button, [role=slider]")].find(
+        it => (it.ariaLabel ?? it.textContent.trim()) === name,
+      )
+      if (!control) throw new Error(`nothing is named ${name}`)
+      control.focus()
+      control.click()
+      await nextFrame()
+      await settle()
+    },
+
+    // Lets time pass, and says which samples of the recording that covered.
+    async listen(seconds) {
+      const from = rendered
+      const untilMs = clockMs + 1000 * seconds
+      while (clockMs < untilMs) await step()
+      return { from, to: rendered }
+    },
+
+    // Suspends the sound, as a phone call would.
+    interrupt() {
+      isAwake = false
+    },
+
+    // Ends the recording, and gives each ear's samples as floats, in base64.
+    async finish() {
+      carryOn()
+      const sound = await rendering
+      const ears = [0, 1].map(ear => new Blob([sound.getChannelData(ear).subarray(0, rendered)]))
+      return { sampleRate: sound.sampleRate, ears: await Promise.all(ears.map(base64)) }
+    },
+
+    downloaded: () => base64(download),
+  }
+
+  function base64(blob) {
+    const reader = new FileReader()
+    reader.readAsDataURL(blob)
+    return new Promise(resolve => (reader.onload = () => resolve(reader.result.split(",")[1])))
+  }
+}
