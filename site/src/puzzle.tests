@@ -1,3 +1,5 @@
+import codec
+import sha256 { Sha256 }
 import ./scrap { Recording }
 import ./shelf { last_song }
 
@@ -82,4 +84,40 @@ test "the player's own moves can reach the answer" {
     scrap = scrap.after(:slide(goal.place.left))
     expect scrap.after(:trim_start(goal.place.start)).after(:trim_end(goal.place.end)) == goal
   }
+}
+
+// All that a player could notice about a puzzle, written so that renaming a field doesn't change
+// it.
+fn described(puzzle: Puzzle) -> Text {
+  var text = "{puzzle.song.title}, {puzzle.song.band}, {puzzle.song.tempo}\n"
+  for beat in puzzle.song.beats {
+    for note in beat.notes {
+      text.add("{note.instrument.name} {note.pitch} {note.start} {note.end},")
+    }
+
+    text.add("\n")
+  }
+
+  for scrap in puzzle.scraps + puzzle.answer {
+    Recording { take_number, first, chatter } = scrap.recording
+    Place { left, start, end, is_backward, is_on_tape } = scrap.place
+    text.add("{take_number} {first} {chatter.map(is_talk => "{is_talk}").join(",")} ")
+    text.add("{left} {start} {end} {is_backward} {is_on_tape} {scrap.tape_length}\n")
+  }
+
+  text
+}
+
+// Saved work has only a level, a number and the scraps' places. So if this fails, people's work and
+// best scores would land on other songs. Don't change a digest without moving or retiring those.
+test "every level and number deals the puzzle that it always has" {
+  set_time_limit(120s)
+  (level, digest) = each(
+    (Level.jingle, "7ffe7b20eeaf73739aea6b04755040fe"),
+    (Level.single, "625dce06337e3c0f519db4adfbd2c5f6"),
+    (Level.extended, "ab0b7c9a46518e4db0e29a91bfae3029"),
+  )
+  var hash = Sha256()
+  for number in 1..=999 { hash.add(described(deal(level, number))) }
+  expect codec.hex(hash.digest()[..16]) == digest
 }

@@ -89,3 +89,18 @@ test "going back a song finds it as it was left" {
   tab.click("Previous song")
   expect tab.is_disabled("Previous song") and span(tab, 3) == "beats 5 to 20"
 }
+
+// The first release saved this, with Single 2 and Extended 3 finished.
+const first_release_shelf: [u8] = embed "golden/shelf.json"
+
+test "tapes that were finished in the first release are still the same finished songs" {
+  tab = open_blank_tab()
+  tab.store(:local, "shelf", first_release_shelf.utf8())
+  tab.visit("/")
+  expect tab.is_visible("Song 3") and tab.texts(css(".cassette .title")) == ["Last Bus Heart"]
+  expect tab.has_text(css("#card p"), "It took 9 splices, right on par. You had 14 hints.")
+  tab.click("Single")
+  expect tab.is_visible("Song 2") and tab.texts(css(".cassette .title")) == ["Neon Getaway"]
+  expect tab.has_text(css("#card p"), "It took 6 splices, right on par. You had 10 hints.")
+  expect tab.texts(css("dd")) == ["0 of 48", "6", "6", "6"]
+}
