@@ -11,24 +11,37 @@ pub table Verdict | label: Str {
   wrong           | "wrong notes"
 }
 
-pub fn covers(place: Place, at: Int) -> Bool { place.is_on_tape and place.start <= at < place.end }
+pub fn covers(place: Place, at: Int) -> Bool {
+  // The claims below use this function, so a slip in it would otherwise change them too.
+  claim result == (place.is_on_tape and place.start <= at < place.end)
+
+  place.is_on_tape and place.start <= at < place.end
+}
 
 // Scraps overlap like roof tiles, so that trimming the start of one moves the cut.
 fn lies_over(upper: Place, lower: Place) -> Bool {
   upper.start > lower.start or (upper.start == lower.start and upper.end < lower.end)
 }
 
-// Where two scraps cover exactly the same beats, the one in the later lane is on top.
+// The scrap that starts later is on top, then the shorter, and then the one in the later lane. This
+// doesn't use `lies_over`, so that a slip there can't change the rule too.
 pub spec fn is_on_top(scraps: [Scrap], top: Int, at: Int) -> Bool {
   0 <= top < scraps.size and covers(scraps[top].place, at) and every lane in 0..scraps.size {
-    if covers(scraps[lane].place, at) and lane != top {
-      if lane < top {
-        not lies_over(scraps[lane].place, scraps[top].place)
+    (upper, lower) = (scraps[top].place, scraps[lane].place)
+    if covers(lower, at) {
+      if upper.start != lower.start {
+        upper.start > lower.start
+      } else if upper.end != lower.end {
+        upper.end < lower.end
       } else {
-        lies_over(scraps[top].place, scraps[lane].place)
+        top >= lane
       }
     }
   }
+}
+
+pub proof fn only_one_scrap_is_on_top(scraps: [Scrap], one: Int, other: Int, at: Int) {
+  claim if is_on_top(scraps, one, at) and is_on_top(scraps, other, at) { one == other }
 }
 
 // The lane of the scrap that's heard at this beat.
@@ -53,11 +66,11 @@ pub fn lane_at(scraps: [Scrap], at: Int) -> Int? {
 
 // Playback, the drawing of the tape and the verdicts all come from this.
 pub fn frame_at(scraps: [Scrap], at: Int) -> Frame? {
-  // The tape is silent only where no scrap lies, and plays nothing that the player didn't put
-  // there.
+  // The tape is silent only where no scrap lies, and otherwise plays the scrap that's on top.
   claim (result is none) == not scraps.any(scrap => covers(scrap.place, at))
-  claim result is none
-    or any scrap in scraps { scrap.place.is_on_tape and scrap.frame_at(at) == result }
+  claim result is none or any top in 0..scraps.size {
+    is_on_top(scraps, top, at) and scraps[top].frame_at(at) == result
+  }
 
   scraps[try lane_at(scraps, at)].frame_at(at)
 }
