@@ -32,7 +32,11 @@ pub fn deal(level: Level, number: Int) -> Puzzle {
 }
 
 // Par is how many splices the answer has. Some songs can be done in fewer.
-pub fn Puzzle.par(self) -> Int { tape.splices(@answer, @song.beats.size).size }
+pub fn Puzzle.par(self) -> Int {
+  claim result == tape.splice_count(@answer, @song.beats.size)
+
+  tape.splices(@answer, @song.beats.size).size
+}
 
 spec fn have_same_recordings(these: [Scrap], those: [Scrap]) -> Bool {
   these.size == those.size and every lane in 0..these.size {

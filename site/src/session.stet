@@ -30,8 +30,8 @@ pub live scraps = with_drag(@settled, @held)
 pub live frames = List.filled_by(@length, at => tape.frame_at(@scraps, at))
 pub live splices = tape.splices(@scraps, @length)
 
-pub live is_finished = tape.is_finished(@song, @settled)
-pub live score = if @is_finished { some(tape.splices(@settled, @length).size) } else { none }
+pub live score = tape.score(@song, @settled)
+pub live is_finished = @score is not none
 pub var times_finished = 0
 
 // A hint is explained until the player next moves or plays something.

@@ -4,7 +4,7 @@
 import random { Rng }
 import ./level { Level }
 import ./scrap { Place, Recording, Scrap, take_count }
-import ./tape { covers, is_on_top, lane_at }
+import ./tape { is_on_top, lane_at, lies_at }
 
 // How many beats the announcer talks for at a time.
 const remark = 2
@@ -12,7 +12,7 @@ const remark = 2
 // There are no gaps, and each scrap runs forward at the part of the song that it was recorded from.
 pub spec fn is_lined_up(scraps: [Scrap], length: Int) -> Bool {
   has_no_gaps = every at in 0..length {
-    any scrap in scraps { covers(scrap.place, at) }
+    any scrap in scraps { lies_at(scrap.place, at) }
   }
 
   has_no_gaps and every scrap in scraps {

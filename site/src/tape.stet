@@ -11,24 +11,23 @@ pub table Verdict | label: Str {
   wrong           | "wrong notes"
 }
 
-pub fn covers(place: Place, at: Int) -> Bool {
-  // The claims below use this function, so a slip in it would otherwise change them too.
-  claim result == (place.is_on_tape and place.start <= at < place.end)
-
-  place.is_on_tape and place.start <= at < place.end
-}
+fn covers(place: Place, at: Int) -> Bool { place.is_on_tape and place.start <= at < place.end }
 
 // Scraps overlap like roof tiles, so that trimming the start of one moves the cut.
 fn lies_over(upper: Place, lower: Place) -> Bool {
   upper.start > lower.start or (upper.start == lower.start and upper.end < lower.end)
 }
 
-// The scrap that starts later is on top, then the shorter, and then the one in the later lane. This
-// doesn't use `lies_over`, so that a slip there can't change the rule too.
+// The claims don't use `covers` or `lies_over`, so that a slip in those can't change the rules too.
+pub spec fn lies_at(place: Place, at: Int) -> Bool {
+  place.is_on_tape and place.start <= at < place.end
+}
+
+// The scrap that starts later is on top, then the shorter, and then the one in the later lane.
 pub spec fn is_on_top(scraps: [Scrap], top: Int, at: Int) -> Bool {
-  0 <= top < scraps.size and covers(scraps[top].place, at) and every lane in 0..scraps.size {
+  0 <= top < scraps.size and lies_at(scraps[top].place, at) and every lane in 0..scraps.size {
     (upper, lower) = (scraps[top].place, scraps[lane].place)
-    if covers(lower, at) {
+    if lies_at(lower, at) {
       if upper.start != lower.start {
         upper.start > lower.start
       } else if upper.end != lower.end {
@@ -46,11 +45,11 @@ pub proof fn only_one_scrap_is_on_top(scraps: [Scrap], one: Int, other: Int, at:
 
 // The lane of the scrap that's heard at this beat.
 pub fn lane_at(scraps: [Scrap], at: Int) -> Int? {
-  claim (result is none) == not scraps.any(scrap => covers(scrap.place, at))
+  claim (result is none) == not scraps.any(scrap => lies_at(scrap.place, at))
   claim if result is some(top) { is_on_top(scraps, top, at) }
   claim if result is some(top) {
     every other in scraps {
-      if covers(other.place, at) { other.place.start <= scraps[top].place.start }
+      if lies_at(other.place, at) { other.place.start <= scraps[top].place.start }
     }
   }
 
@@ -67,7 +66,7 @@ pub fn lane_at(scraps: [Scrap], at: Int) -> Int? {
 // Playback, the drawing of the tape and the verdicts all come from this.
 pub fn frame_at(scraps: [Scrap], at: Int) -> Frame? {
   // The tape is silent only where no scrap lies, and otherwise plays the scrap that's on top.
-  claim (result is none) == not scraps.any(scrap => covers(scrap.place, at))
+  claim (result is none) == not scraps.any(scrap => lies_at(scrap.place, at))
   claim result is none or any top in 0..scraps.size {
     is_on_top(scraps, top, at) and scraps[top].frame_at(at) == result
   }
@@ -100,8 +99,23 @@ pub fn is_finished(song: Song, scraps: [Scrap]) -> Bool {
   true
 }
 
+// One scrap is heard just before this beat, and another at it. So the edge of a gap isn't a splice.
+pub spec fn is_splice(scraps: [Scrap], at: Int) -> Bool {
+  any before in 0..scraps.size {
+    any after in 0..scraps.size {
+      before != after and is_on_top(scraps, before, at - 1) and is_on_top(scraps, after, at)
+    }
+  }
+}
+
+pub spec fn splice_count(scraps: [Scrap], tape_length: Int) -> Int {
+  range_list(1, tape_length).count(at => is_splice(scraps, at))
+}
+
 // The beats at which one scrap takes over from another.
 pub fn splices(scraps: [Scrap], tape_length: Int) -> List<Int> {
+  claim result == range_list(1, tape_length).filter(at => is_splice(scraps, at))
+
   var found = List<Int>()
   for at in 1..tape_length {
     before = lane_at(scraps, at - 1) else continue
@@ -110,6 +124,27 @@ pub fn splices(scraps: [Scrap], tape_length: Int) -> List<Int> {
   }
 
   found
+}
+
+// Nobody gets a cut for free. Where no splice is counted, the sound runs straight on in one take.
+pub proof fn every_jump_is_a_splice(scraps: [Scrap], tape_length: Int, at: Int) {
+  require 0 < at < tape_length and not splices(scraps, tape_length).has(at)
+  claim if frame_at(scraps, at - 1) is some(before) and frame_at(scraps, at) is some(after) {
+    after.take_number == before.take_number
+      and after.is_backward == before.is_backward
+      and after.beat - before.beat == if before.is_backward { -1 } else { 1 }
+  }
+
+  prove range_list(1, tape_length)[at - 1] == at
+  prove not is_splice(scraps, at)
+}
+
+// Only a finished tape has a score, which is its number of splices.
+pub fn score(song: Song, scraps: [Scrap]) -> Size? {
+  claim (result is not none) == is_finished(song, scraps)
+  claim if result is some(count) { count == splice_count(scraps, song.beats.size) }
+
+  if is_finished(song, scraps) { splices(scraps, song.beats.size).size } else { none }
 }
 
 // A scrap is named for its take, with a letter if several scraps are from that take.
