@@ -24,18 +24,18 @@ pub spec fn lies_at(place: Place, at: Int) -> Bool {
 }
 
 // The scrap that starts later is on top, then the shorter, and then the one in the later lane.
+pub spec fn is_above(scraps: [Scrap], top: Int, lane: Int) -> Bool {
+  require 0 <= top < scraps.size and 0 <= lane < scraps.size
+
+  (upper, lower) = (scraps[top].place, scraps[lane].place)
+  if upper.start != lower.start { return upper.start > lower.start }
+  if upper.end != lower.end { return upper.end < lower.end }
+  top > lane
+}
+
 pub spec fn is_on_top(scraps: [Scrap], top: Int, at: Int) -> Bool {
   0 <= top < scraps.size and lies_at(scraps[top].place, at) and every lane in 0..scraps.size {
-    (upper, lower) = (scraps[top].place, scraps[lane].place)
-    if lies_at(lower, at) {
-      if upper.start != lower.start {
-        upper.start > lower.start
-      } else if upper.end != lower.end {
-        upper.end < lower.end
-      } else {
-        top >= lane
-      }
-    }
+    if lane != top and lies_at(scraps[lane].place, at) { is_above(scraps, top, lane) }
   }
 }
 
