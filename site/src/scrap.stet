@@ -56,9 +56,12 @@ pub fn Scrap.untrimmed_frame_at(self, at: Int) -> Frame? {
 pub fn Scrap.frame_at(self, at: Int) -> Frame? {
   claim (result is not none) == (@place.start <= at < @place.end)
   claim if result is some(frame) {
-    frame.is_backward == @place.is_backward
-      and frame.has_chatter == @recording.chatter[frame.beat - @recording.first]
-      and (frame.is_backward or frame.beat - @recording.first == at - @place.left)
+    index = frame.beat - @recording.first
+    frame.take_number == @recording.take_number
+      and frame.is_backward == @place.is_backward
+      and frame.has_chatter == @recording.chatter[index]
+      and at - @place.left
+        == if frame.is_backward { @recording.chatter.size - 1 - index } else { index }
   }
 
   if @place.start <= at < @place.end { @untrimmed_frame_at(at) } else { none }
@@ -67,6 +70,13 @@ pub fn Scrap.frame_at(self, at: Int) -> Frame? {
 pub fn Scrap.after(self, move: Move) -> Scrap {
   // No move changes what was recorded.
   claim result.recording == @recording and result.tape_length == @tape_length
+
+  // Laying or lifting a scrap leaves its place alone, and no other move puts it on or off the tape.
+  claim match move {
+    :lay => result.place == Place { ..@place, is_on_tape: true }
+    :lift => result.place == Place { ..@place, is_on_tape: false }
+    else => result.place.is_on_tape == @place.is_on_tape
+  }
 
   Scrap { ..self, place: @place_after(move) }
 }
@@ -88,10 +98,17 @@ fn Scrap.place_after(self, move: Move) -> Place {
   }
 }
 
+// The nearest beat to `wanted` that's from `low` to `high`.
+spec fn nearest(wanted: Int, low: Int, high: Int) -> Int { max(low, min(wanted, high)) }
+
+// A slide stops at the ends of the tape.
 pub proof fn sliding_only_moves_the_sound(scrap: Scrap, to: Int, at: Int, moved_to: Int) {
-  require 0 <= to <= scrap.tape_length - scrap.place.length()
-  require moved_to == at + to - scrap.place.start
+  spec last_start = scrap.tape_length - (scrap.place.end - scrap.place.start)
+
+  require moved_to == at + nearest(to, 0, last_start) - scrap.place.start
+
   claim scrap.after(:slide(to)).frame_at(moved_to) == scrap.frame_at(at)
+  claim scrap.after(:slide(to)).untrimmed_frame_at(moved_to) == scrap.untrimmed_frame_at(at)
 }
 
 pub proof fn trimming_only_takes_off_an_end(scrap: Scrap, cut: Int, at: Int) {
@@ -99,6 +116,44 @@ pub proof fn trimming_only_takes_off_an_end(scrap: Scrap, cut: Int, at: Int) {
   claim scrap.after(:trim_start(cut)).frame_at(at)
     == if at < cut { none } else { scrap.frame_at(at) }
   claim scrap.after(:trim_end(cut)).frame_at(at) == if at < cut { scrap.frame_at(at) } else { none }
+}
+
+// Pulling an end back out brings back the beats that were cut off there, as far as the scrap and
+// the tape go. The beats that were kept don't change.
+pub proof fn pulling_the_start_out_restores_it(scrap: Scrap, to: Int, at: Int) {
+  require to <= scrap.place.start
+  claim scrap.after(:trim_start(to)).frame_at(at)
+    == if max(to, 0) <= at < scrap.place.start {
+      scrap.untrimmed_frame_at(at)
+    } else {
+      scrap.frame_at(at)
+    }
+}
+
+pub proof fn pulling_the_end_out_restores_it(scrap: Scrap, to: Int, at: Int) {
+  require to >= scrap.place.end
+  claim scrap.after(:trim_end(to)).frame_at(at)
+    == if scrap.place.end <= at < min(to, scrap.tape_length) {
+      scrap.untrimmed_frame_at(at)
+    } else {
+      scrap.frame_at(at)
+    }
+}
+
+pub proof fn trimming_too_far_leaves_one_beat(scrap: Scrap, to: Int) {
+  claim if to >= scrap.place.end {
+    scrap.after(:trim_start(to)).place.start == scrap.place.end - 1
+  }
+
+  claim if to <= scrap.place.start {
+    scrap.after(:trim_end(to)).place.end == scrap.place.start + 1
+  }
+}
+
+// Wherever an end is moved to, moving it back gives the scrap that the player had.
+pub proof fn no_trim_loses_anything(scrap: Scrap, to: Int) {
+  claim scrap.after(:trim_start(to)).after(:trim_start(scrap.place.start)) == scrap
+  claim scrap.after(:trim_end(to)).after(:trim_end(scrap.place.end)) == scrap
 }
 
 pub proof fn reversing_mirrors_the_sound(scrap: Scrap, at: Int, opposite: Int) {
