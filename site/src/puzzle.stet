@@ -38,7 +38,7 @@ pub fn Puzzle.par(self) -> Int {
   tape.splices(@answer, @song.beats.size).size
 }
 
-spec fn have_same_recordings(these: [Scrap], those: [Scrap]) -> Bool {
+pub spec fn have_same_recordings(these: [Scrap], those: [Scrap]) -> Bool {
   these.size == those.size and every lane in 0..these.size {
     these[lane].recording == those[lane].recording
       and these[lane].tape_length == those[lane].tape_length

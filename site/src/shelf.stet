@@ -1,6 +1,7 @@
 // What's kept between visits: the player's work on every song, and which one is open.
 import json { Json }
 import ./level { Level }
+import ./puzzle { have_same_recordings }
 import ./scrap { Place, Scrap }
 
 pub const last_song = 999
@@ -24,6 +25,13 @@ pub fn Shelf.work_on(self, level: Level, number: SongNumber) -> Work {
 }
 
 pub fn Work.record(edit self, places: [Place], score: Size?) {
+  claim @places == places and @hints_used == old @hints_used
+
+  // The best is a score that was really made, and no score that's been made is better.
+  claim @best == old @best or @best == score
+  claim if old @best is some(earlier) { @best is some(best) and best <= earlier }
+  claim if score is some(latest) { @best is some(best) and best <= latest }
+
   @places = places
   if score is some(splices) { @best = min(splices, @best else splices) }
 }
@@ -33,6 +41,17 @@ pub fn Work.restore(self, dealt: [Scrap]) -> List<Scrap> {
   // Nothing that's saved can change what's on a scrap.
   claim result.size == dealt.size
   claim every lane in 0..dealt.size { result[lane].recording == dealt[lane].recording }
+  claim never panics
+
+  // The saved places are used all together, or not at all.
+  spec suits = @places.size == dealt.size and every lane in 0..dealt.size {
+    @places[lane].fits(dealt[lane].recording.chatter.size, dealt[lane].tape_length)
+  }
+
+  claim every lane in 0..dealt.size {
+    result[lane].tape_length == dealt[lane].tape_length
+      and result[lane].place == if suits { @places[lane] } else { dealt[lane].place }
+  }
 
   if @places.size != dealt.size { return dealt }
   var scraps = List<Scrap>()
@@ -42,4 +61,11 @@ pub fn Work.restore(self, dealt: [Scrap]) -> List<Scrap> {
   }
 
   scraps
+}
+
+// However the scraps have been arranged, they come back just as they were left.
+pub proof fn saved_work_comes_back(work: Work, dealt: [Scrap], arranged: [Scrap]) {
+  require have_same_recordings(arranged, dealt)
+  require work.places == arranged.map(scrap => scrap.place)
+  claim work.restore(dealt) == arranged
 }
