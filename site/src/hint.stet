@@ -12,8 +12,10 @@ pub table Remedy   | words: Str {
 
 pub data Hint { lane: Int, place: Place, remedy: Remedy }
 
-// There's no hint once the tape is finished.
 pub fn next_hint(puzzle: Puzzle, scraps: [Scrap]) -> Hint? {
+  // There's always a hint, until the tape is finished.
+  claim (result is none) == tape.is_finished(puzzle.song, scraps)
+
   lane = lane_to_mend(puzzle.answer, scraps, try first_fault(puzzle, scraps))
   toward_answer(puzzle, lane, scraps[lane])
 }

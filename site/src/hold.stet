@@ -1,5 +1,5 @@
 // A scrap that's being dragged. Pointer positions are in beats along the tape, with fractions.
-import ./scrap { Scrap }
+import ./scrap { Place, Scrap }
 
 pub type Grip = middle | start | end
 
@@ -15,6 +15,28 @@ pub fn Hold.dragged_to(self, position: F64, tape_length: Int) -> Hold {
 
 // Pulling an end trims the scrap. Pulling the middle slides it, which also puts it on the tape.
 pub fn pulled(scrap: Scrap, grip: Grip, beats: Int) -> Scrap {
+  claim result.recording == scrap.recording and result.place.is_backward == scrap.place.is_backward
+  claim result.place.is_on_tape == (scrap.place.is_on_tape or (grip == :middle and beats != 0))
+
+  // Only the part that's held moves.
+  spec before = scrap.place
+  spec after = result.place
+  claim match grip {
+    :middle => after.left - before.left == after.start - before.start == after.end - before.end
+    :start => after == Place { ..before, start: after.start }
+    :end => after == Place { ..before, end: after.end }
+  }
+
+  // It goes as far as it's pulled, if there's room.
+  spec start = before.start + beats
+  spec end = before.end + beats
+  spec right = before.left + scrap.recording.chatter.size
+  claim match grip {
+    :middle => if 0 <= start and end <= scrap.tape_length { after.start == start }
+    :start => if max(before.left, 0) <= start < before.end { after.start == start }
+    :end => if before.start < end <= min(right, scrap.tape_length) { after.end == end }
+  }
+
   if beats == 0 { return scrap }
   match grip {
     :middle => scrap.after(:slide(scrap.place.start + beats)).after(:lay)

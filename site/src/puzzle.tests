@@ -121,3 +121,22 @@ test "every level and number deals the puzzle that it always has" {
   for number in 1..=999 { hash.add(described(deal(level, number))) }
   expect codec.hex(hash.digest()[..16]) == digest
 }
+
+// The claims about scraps hold for any tape, and don't say that the song has a beat for each frame.
+test "every scrap is a part of its song, and lies on a tape of that length" {
+  puzzle = each_puzzle()
+  for scrap in puzzle.scraps {
+    expect scrap.tape_length == puzzle.song.beats.size
+    expect 0 <= scrap.recording.first <= puzzle.song.beats.size - scrap.size()
+  }
+}
+
+// A verdict compares lists of notes, so it would refuse the right notes in another order.
+test "two beats that have the same notes have them in the same order" {
+  set_time_limit(120s)
+  beats = each_puzzle().song.beats
+  unordered = beats.map(
+    beat => beat.notes.sorted_by(note => (Int(note.instrument), note.pitch, note.start, note.end))
+  )
+  expect Set.of(unordered).size == Set.of(beats).size
+}
