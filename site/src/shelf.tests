@@ -104,3 +104,13 @@ test "tapes that were finished in the first release are still the same finished 
   expect tab.has_text(css("#card p"), "It took 6 splices, right on par. You had 10 hints.")
   expect tab.texts(css("dd")) == ["0 of 48", "6", "6", "6"]
 }
+
+test "song 999 is the last, and another song after it is the first" {
+  tab = open_blank_tab()
+  tab.store(:local, "shelf", `{"numbers": [["jingle", 999]]}`)
+  tab.visit("/")
+  expect tab.is_visible("Song 999") and tab.is_disabled("Next song")
+  while tab.is_visible("Hint") { tab.click("Hint") }
+  tab.click("Another song")
+  expect tab.is_visible("Song 1")
+}
