@@ -51,6 +51,9 @@
     carryOn()
     await paused
     clockMs += (1000 * samplesPerStep) / context.sampleRate
+  }
+
+  async function runTimers() {
     for (const [id, timer] of [...timers]) {
       if (timer.dueMs <= clockMs && timers.delete(id)) timer.run()
     }
@@ -82,11 +85,16 @@
       await settle()
     },
 
-    // Lets time pass, and says which samples of the recording that covered.
-    async listen(seconds) {
+    // Lets time pass, and says which samples of the recording that covered. A page that's busy
+    // runs no timers until the end.
+    async listen(seconds, isBusy) {
       const from = rendered
       const untilMs = clockMs + 1000 * seconds
-      while (clockMs < untilMs) await step()
+      while (clockMs < untilMs) {
+        await step()
+        if (!isBusy || clockMs >= untilMs) await runTimers()
+      }
+
       return { from, to: rendered }
     },
 

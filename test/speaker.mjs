@@ -25,10 +25,10 @@ await withPage(process.env.SITE, prelude, async inPage => {
     for (let i = 0; i < times; i++) await inPage(name => recorder.press(name), name)
   }
 
-  // After the pause, each ear should get these samples, and then silence for the rest of the time.
-  async function hear(title, seconds, { left, right = left, fadesFirst = false }) {
-    const span = await inPage(seconds => recorder.listen(seconds), seconds)
-    passages.push({ title, ...span, expected: [left, right], fadesFirst })
+  // After the delay, each ear should get these samples, and then silence for the rest of the time.
+  async function hear(title, seconds, { left, right = left, delay = pause, fadesFirst, isBusy }) {
+    const span = await inPage((...args) => recorder.listen(...args), seconds, isBusy)
+    passages.push({ title, ...span, expected: [left, right], delay, fadesFirst })
   }
 
   await press("Hint", 6)
@@ -64,17 +64,24 @@ await withPage(process.env.SITE, prelude, async inPage => {
     left: beats(12, 13, 14).reverse(),
   })
 
+  await press("Play from beat 29")
+  await hear("a busy page runs out of sound", 2, { left: beats(28), isBusy: true })
+  await hear("it then carries on, and its late beats don't pile up", 2, {
+    left: beats(29, 30, 31),
+    delay: 0,
+  })
+
   const recording = await inPage(() => recorder.finish())
   assert.equal(recording.sampleRate, sampleRate)
   const ears = recording.ears.map(readFloats)
   for (const passage of passages) check(passage, ears)
 })
 
-function check({ title, from, to, expected, fadesFirst }, ears) {
+function check({ title, from, to, expected, delay, fadesFirst }, ears) {
   for (const [ear, side] of ["left", "right"].entries()) {
     for (let i = fadesFirst ? pause : 0; i < to - from; i++) {
       const heard = ears[ear][from + i]
-      const wanted = expected[ear][i - pause] ?? 0
+      const wanted = expected[ear][i - delay] ?? 0
       if (Math.abs(heard - wanted) <= tolerance) continue
       assert.fail(`${title}: at ${i / sampleRate} s the ${side} ear has ${heard}, not ${wanted}`)
     }

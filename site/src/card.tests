@@ -67,3 +67,15 @@ test "a hint is explained while the tape plays, and gives way to advice at the n
   tab.click("Stop")
   expect tab.has_text(css("#card p"), "The announcer talks over beat 5.")
 }
+
+test "the tape starts by itself only on a move that finishes it" {
+  tab = open_tab("/")
+  finish(tab)
+  tab.click("Stop")
+  arrange(tab, 2, trim: 1)
+  expect tab.is_visible("One clean song!") and tab.is_visible("Play tape")
+  tab.click("Slide right")
+  expect not tab.is_visible("One clean song!") and tab.is_visible("Play tape")
+  tab.click("Slide right")
+  expect tab.is_visible("One clean song!") and tab.is_visible("Stop")
+}

@@ -102,3 +102,18 @@ test "a click on the tape plays from that beat" {
   tab.pointer_up()
   expect Speaker.play.calls[0].args.left == sound(6)
 }
+
+test "Compare earns no marks, though the tape is in one ear" {
+  tab = open_tab("/")
+  tab.focus(helpers.scrap(3))
+  tab.click("Compare")
+  wait(1s)
+  expect Speaker.play.calls[0].args.left == sound(3) and tab.count(css(".marks .mark")) == 0
+}
+
+test "a second press of Listen stops it" {
+  tab = open_tab("/")
+  click_times(tab, "Listen to take 2", 2)
+  wait(2s)
+  expect Speaker.play.calls.size == 1 and Speaker.reset.calls.size == 2
+}
