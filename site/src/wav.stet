@@ -1,4 +1,5 @@
 // Writes sound as a WAV file, with one channel of 16 bits.
+import codec
 
 const header_size = 44
 const bytes_per_sample = 2
@@ -31,3 +32,8 @@ fn put_format(edit file: List<u8>, sample_rate: Int) {
 }
 
 expect encode([0.0, 1.0, -2.0], 8000)[header_size..] == [0, 0, 0xff, 0x7f, 0x01, 0x80]
+
+test "the header is the one that Python's wave module writes" {
+  expect codec.hex(encode([0.0, 0.0, 0.0], 32_000)[..header_size])
+    == "524946462a00000057415645666d74201000000001000100007d000000fa0000020010006461746106000000"
+}
