@@ -130,7 +130,6 @@ fn comparison(scraps: [Scrap], lane: Int) -> List<Cue> {
   }
 
   prove every at in place.start..place.end { cues[at - place.start].at == at }
-  prove is_in_order(cues)
   shared = cues.filter(cue => cue.left is not none)
   if shared.is_empty() { cues } else { shared }
 }

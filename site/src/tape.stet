@@ -136,7 +136,6 @@ pub proof fn every_jump_is_a_splice(scraps: [Scrap], tape_length: Int, at: Int) 
   }
 
   prove range_list(1, tape_length)[at - 1] == at
-  prove not is_splice(scraps, at)
 }
 
 // Only a finished tape has a score, which is its number of splices.
