@@ -42,6 +42,8 @@ pub fn Scrap.size(self) -> Int { @recording.chatter.size }
 
 // What the scrap has at this beat of the tape, even if that's been trimmed off.
 pub fn Scrap.untrimmed_frame_at(self, at: Int) -> Frame? {
+  claim (result is not none) == (0 <= at - @place.left < @recording.chatter.size)
+
   if not (@place.left <= at < @place.left + @size()) { return none }
   from_left = at - @place.left
   index = if @place.is_backward { @size() - 1 - from_left } else { from_left }
