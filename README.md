@@ -6,10 +6,10 @@ composes each song, and synthesizes both the band and the announcer.
 
 It's written in Stet, whose pages are experimental. It has only been tried in Chromium.
 
-    stet run --watch    # serves the page, and needs Node 22.15 or later
-    stet test
+    stet run --watch       # serves the page, and needs Node 22.15 or later
+    stet test --scripts    # needs Chromium; without --scripts, the real speaker isn't tested
     stet prove
-    stet release        # writes the site to site/dist
+    stet release --scripts # writes the site to site/dist
 
 ## How to play
 
@@ -27,34 +27,60 @@ nothing. **Show the notes** lets you play by eye, and **How to play** lists the 
 
 ## The rules that it keeps
 
-These are proved, for any call that returns:
+### Proved
 
 - **Every beat of the song survives clean on at least one scrap,** and some arrangement of the scraps
   finishes the tape (puzzle.stet).
-- **Cuts fall on whole beats,** since a position is an integer. Sliding only moves a scrap's beats,
-  trimming only takes them off an end, and turning mirrors them (scrap.stet). Neither a move nor a
-  saved game changes what was recorded (scrap.stet, shelf.stet).
-- **Playback uses exactly the scraps as arranged.** The tape cues every beat in turn, to its end
-  (program.stet). It's blank only where no scrap lies, and otherwise has what a scrap on the tape has
-  there (tape.stet). Making those cues into sound, and timing them, are only tested.
+- **Cuts fall on whole beats,** since a position is an integer. Sliding only moves a scrap's beats, and
+  turning mirrors them. Trimming only takes them off an end, and leaves at least one. Pulling that end
+  out brings the same beats back. Laying or lifting a scrap leaves its place alone (scrap.stet). A drag
+  of some beats moves just the part that's held, by that many if there's room (hold.stet).
+- **Playback uses exactly the scraps as arranged** (program.stet, tape.stet).
+  - The tape cues every beat in turn, to its end. It's blank only where no scrap lies, and otherwise
+    has the one scrap that's on top.
+  - Listen cues each kept beat of its scrap in turn, in both ears, and then stops.
+  - Compare has its scrap in the right ear, and in the left what the tape would play without it. It
+    loops in order over the beats that they share, or over the whole scrap if they share none.
 - **A passage is accepted wherever its notes are right.** A beat is right exactly when it runs
-  forward, has no chatter and has the song's notes, whichever take or chorus it came from. The tape is
-  finished exactly when every beat is right (tape.stet).
+  forward, has no chatter and has the song's list of notes, whichever take or chorus it came from. The
+  tape is finished exactly when every beat is right (tape.stet), and until then there's a hint
+  (hint.stet).
+- **The score is the number of splices,** and only a finished tape has one. A splice is counted at
+  each beat where one scrap takes over from another, and nowhere else, so the sound can't jump without
+  one. Par is counted in the same way (tape.stet, puzzle.stet).
+- **Saved places bring the scraps back as they were left,** and places that don't suit the scraps are
+  ignored. Recording a score keeps the lower of that and the best so far. Neither a move nor a saved
+  game changes what's on a scrap (scrap.stet, shelf.stet).
 
-These are only tested:
+The proofs are about calls that return. They don't rule out a panic, except in restoring saved places.
+The prover warns of overflow at beats near 2^63, but no tape has more than 64. Wherever it isn't proved
+that a scrap fits its tape, or that a lane exists, that's checked at run time.
 
-- In all 2,997 puzzles, dealing succeeds, the player's moves can reach the answer, all five takes are
-  talked over, the scraps at each of the answer's splices share three clean beats, and there's a false
-  fit.
+The proofs stop at those functions. None covers the page's state, what it draws, the browser's storage,
+or making cues into sound.
+
+### Only tested
+
+- In all 2,997 puzzles, dealing succeeds, every scrap is a part of its song, the player's moves can
+  reach the answer, all five takes are talked over, the scraps at each of the answer's splices share
+  three clean beats, and there's a false fit. Beats with the same notes list them in the same order.
+- Each level and number deals the puzzle that it did in the first release, by a digest of all of them.
+  A Single and an Extended that were finished in that release are still finished.
 - The same notes give the same samples. The speaker is sent the samples of the scraps as they lie, with
-  no gaps, and those of a finished tape are the song's.
-- The count of splices, the hints, the advice, the drawings, dragging, the keys, undo and saving.
+  no gaps, and those of a finished tape and its WAV file are the song's.
+- What the real speaker plays. test/speaker.mjs runs the built page in Chromium, and checks each ear's
+  samples for a finished tape, Compare, Listen, Stop and a page that falls behind, all on Jingle 1.
+  Chromium renders that sound into memory, on the test's clock, so no test uses a sound card, real time
+  or a browser's own rules about when sound may start.
+- Undo, Redo, Start over and saving, against a plain model on generated steps.
+- That hints lead to a finished tape, the marks, the figures on the card, the advice, the drawings,
+  turning the pointer's moves into beats, and the keys.
 
-The tests of sound read samples through a fake speaker. Nobody has yet judged the music by ear.
+Nobody has yet judged the music by ear.
 
 ## The code
 
-It's all in site/src.
+It's all in site/src, but for the test of the real speaker, which is in test.
 
 | For | Files |
 |-|-|
@@ -65,7 +91,7 @@ It's all in site/src.
 | Views | app, bench, lane, strip, sketch, tools, cassette, card, picker, help |
 
 A song comes from its level and number, so a change to the composer or the dealer changes the songs
-that people's saved work belongs to.
+that people's saved work belongs to. The digests in puzzle.tests then fail.
 
 The page uses Stet's look, icons, dialog, toasts, shortcuts and extra/undo. It leaves out
 extra/sortable, because scraps overlap at any beat and aren't a list in order. It leaves out
