@@ -73,6 +73,7 @@ or making cues into sound.
   Chromium renders that sound into memory, on the test's clock, so no test uses a sound card, real time
   or a browser's own rules about when sound may start.
 - Undo, Redo, Start over and saving, against a plain model on generated steps.
+- Which saved places suit a scrap, at each limit of `Place.fits`.
 - That hints lead to a finished tape, the marks, the figures on the card, the advice, the drawings,
   turning the pointer's moves into beats, and the keys.
 

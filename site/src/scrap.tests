@@ -39,3 +39,14 @@ test "a trimmed scrap turns around where it lies" {
   expect shown([:trim_end(5), :reverse]) == ". . <12 <11! <10 . . . ."
   expect shown([:trim_end(5), :reverse, :trim_start(0)]) == "<14 <13 <12 <11! <10 . . . ."
 }
+
+// The claims about saved work use `fits`, so a slip in it would change them too.
+test "a place keeps at least a beat, from within the scrap and within the tape" {
+  for (left, start, end) in [(0, 0, 5), (4, 4, 9), (-4, 0, 1), (8, 8, 9)] {
+    expect (Place { left, start, end }).fits(5, 9)
+  }
+
+  for (left, start, end) in [(-1, -1, 4), (5, 5, 10), (2, 3, 3), (2, 1, 5), (2, 2, 8)] {
+    expect not (Place { left, start, end }).fits(5, 9)
+  }
+}
