@@ -10,21 +10,35 @@ const timeLimitMs = 120_000
 const contentTypes = { ".html": "text/html", ".js": "text/javascript", ".css": "text/css" }
 
 // `prelude` is a script to run before the page's own. `work` is given a function that calls a
-// function in the page, with some arguments, and returns its result.
+// function in the page, with some arguments, and returns its result. It's also given `crash`, which
+// kills the browser and opens the page again.
 export async function withPage(site, prelude, work) {
   const server = await serve(site)
   const profile = await mkdtemp(join(tmpdir(), "splice-"))
-  const browser = launch(profile)
-  const closed = once(browser, "close")
-  const send = connect(browser)
-  try {
+  let browser, closed, send, tab
+
+  async function start() {
+    browser = launch(profile)
+    closed = once(browser, "close")
+    send = connect(browser)
     const { targetId } = await send("Target.createTarget", { url: "about:blank" })
     const { sessionId } = await send("Target.attachToTarget", { targetId, flatten: true })
-    const tab = (method, params) => send(method, params, sessionId)
+    tab = (method, params) => send(method, params, sessionId)
     await tab("Page.enable")
     await tab("Page.addScriptToEvaluateOnNewDocument", { source: prelude })
     await tab("Page.navigate", { url: `http://127.0.0.1:${server.address().port}/` })
-    await work((task, ...args) => evaluate(tab, `(${task})(...${JSON.stringify(args)})`))
+  }
+
+  async function crash() {
+    browser.kill("SIGKILL")
+    await closed
+    await start()
+  }
+
+  const inPage = (task, ...args) => evaluate(tab, `(${task})(...${JSON.stringify(args)})`)
+  try {
+    await start()
+    await work(inPage, { crash })
   } finally {
     // Chromium may go before it has answered.
     await Promise.allSettled([send("Browser.close"), closed])
