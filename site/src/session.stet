@@ -9,7 +9,12 @@ import ./scrap { Scrap }
 import ./shelf { Shelf, SongNumber, Work }
 import ./tape
 
-live saved = storage.slot("shelf", Shelf {}, on.outside_change: load_work())
+// Only the area :unsent outlasts a browser that's killed. Until something is saved there, the shelf
+// is the one that the first release kept in :local.
+live first_shelf = storage.slot("shelf", Shelf {})
+
+live saved =
+  storage.slot("shelf", @first_shelf.value, area: :unsent, on.outside_change: load_work())
 
 pub var level = @saved.value.level
 pub var number = @saved.value.number_at(@level)

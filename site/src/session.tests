@@ -92,7 +92,7 @@ fn expect_agreement(steps: [Step]) {
     expect tab.texts(css("dd"))[1] == "{tape.splices(expected, 32).size}"
     expect tab.is_enabled("Undo") == (model.at > 0)
     expect tab.is_enabled("Redo") == (model.at < model.versions.size - 1)
-    stored = json.decode<Shelf>(tab.stored(:local, "shelf") else `{}`)
+    stored = json.decode<Shelf>(tab.stored(:unsent, "shelf") else `{}`)
     expect stored.work_on(:jingle, 1).restore(as_dealt) == expected
   }
 }

@@ -1,4 +1,4 @@
-import test_tabs { css, open_blank_tab, open_tab, wait }
+import test_tabs { TabStorageArea, css, open_blank_tab, open_tab, wait }
 import ./helpers { FakeSpeaker, arrange, finish, scrap, span }
 import ./speaker { Speaker }
 
@@ -67,9 +67,10 @@ test "saved work that makes no sense is ignored" {
   too_long = Place { left: 0, start: 0, end: 30 }
   var saved = Shelf {}
   saved.works[(:jingle, 1)] = Work { places: List.filled(each(2, 5), too_long) }
-  tab = open_blank_tab()
-  tab.store(:local, "shelf", each(json.encode(saved), "nonsense"))
-  tab.visit("/")
+  tab = open_tab("/")
+  area = each(TabStorageArea.local, TabStorageArea.unsent)
+  tab.store(area, "shelf", each(json.encode(saved), "nonsense"))
+  tab.reload()
   expect span(tab, 1) == "beats 1 to 12"
 }
 
@@ -80,6 +81,8 @@ test "the game goes on when there's no room to save it" {
   expect tab.is_visible("One clean song!")
   tab.click("Another song")
   expect tab.is_visible("Song 2")
+  tab.click("Previous song")
+  expect tab.is_visible("One clean song!")
 }
 
 test "going back a song finds it as it was left" {
@@ -103,6 +106,19 @@ test "tapes that were finished in the first release are still the same finished 
   expect tab.is_visible("Song 2") and tab.texts(css(".cassette .title")) == ["Neon Getaway"]
   expect tab.has_text(css("#card p"), "It took 6 splices, right on par. You had 10 hints.")
   expect tab.texts(css("dd")) == ["0 of 48", "6", "6", "6"]
+}
+
+test "new work is saved along with the first release's, whose shelf is left for a rollback" {
+  tab = open_blank_tab()
+  tab.store(:local, "shelf", first_release_shelf.utf8())
+  tab.visit("/")
+  tab.click("Slide right")
+  moved = span(tab, 1)
+  tab.reload()
+  expect span(tab, 1) == moved and not tab.is_visible("One clean song!")
+  tab.click("Single")
+  expect tab.is_visible("One clean song!")
+  expect tab.stored(:local, "shelf") == first_release_shelf.utf8()
 }
 
 test "song 999 is the last, and another song after it is the first" {
