@@ -1,4 +1,4 @@
-import test_tabs { css, open_tab, role, wait }
+import test_tabs { BrowserTab, css, open_tab, role, wait }
 import ./helpers { FakeSpeaker, arrange, click_times, finish, jingle, sound, span }
 import ./speaker { Speaker }
 
@@ -33,14 +33,30 @@ test "a finished tape can be spoiled, and finished again with more splices" {
   expect tab.has_text(css("#card p"), "It took 4 splices, which is 1 over par.")
 }
 
-test "the copy is a WAV file of the song" {
-  tab = open_tab("/")
-  finish(tab)
-  tab.click("Keep a copy")
+fn expect_copy_of_song(tab: BrowserTab) {
   [file] = tab.downloads() else panic("there should be one file")
   expect file.name == "{jingle.title}.wav"
   expect file.body
     == wav.encode(List.filled_by(32, beat => beat).flat_map(beat => sound(beat)), 32_000)
+}
+
+test "the copy is a WAV file of the song" {
+  tab = open_tab("/")
+  finish(tab)
+  tab.click("Keep a copy")
+  expect_copy_of_song(tab)
+}
+
+test "a copy that's kept in the middle of a drag is still the clean song" {
+  set_time_limit(120s)
+  tab = open_tab("/")
+  click_times(tab, "Hint", 6)
+  tab.point_at(helpers.scrap(3), 100.0, 20.0)
+  tab.pointer_down()
+  tab.point_at(helpers.scrap(3), 200.0, 20.0)
+  expect span(tab, 3) == "beats 20 to 26"
+  tab.press_in("Keep a copy", "enter")
+  expect_copy_of_song(tab)
 }
 
 test "hints line a scrap up and then cut it, and are counted even if they're undone" {
