@@ -6,6 +6,7 @@ import ./picker
 import ./playback
 import ./session
 import ./synth
+import ./tape { CleanTape }
 import ./wav
 
 pub view Card() {
@@ -33,8 +34,8 @@ pub view Card() {
       }
     </p>
     <div class="row">
-      if session.is_finished {
-        <button class="small" on.click={download()}>
+      if session.clean_tape is some(clean) {
+        <button class="small" on.click={download(clean)}>
           <Icon name={icons.download}/>"Keep a copy"
         </button>
         <button class="small" on.click={picker.skip_songs(1)}>
@@ -61,10 +62,10 @@ fn praise(splices: Int, par: Int) -> Text {
 
 expect praise(1, 3) == "It took just 1 splice, which is 2 under par."
 
-fn download() {
-  samples = session.frames.flat_map(frame => synth.sound_of(session.song, frame))
+fn download(clean: CleanTape) {
+  samples = clean.frames().flat_map(frame => synth.sound_of(clean.song, frame))
   bytes = wav.encode(samples, synth.sample_rate)
-  Files.download(File([Uint8Array(bytes)], "{session.song.title}.wav", type: "audio/wav"))
+  Files.download(File([Uint8Array(bytes)], "{clean.song.title}.wav", type: "audio/wav"))
 }
 
 task celebrate {

@@ -99,6 +99,19 @@ pub fn is_finished(song: Song, scraps: [Scrap]) -> Bool {
   true
 }
 
+// Only a tape that's the song, at every beat, can be kept as a file.
+pub type CleanTape { pub readonly song: Song, scraps: List<Scrap> }
+  claim is_finished(@song, @scraps)
+
+pub fn as_clean(song: Song, scraps: [Scrap]) -> CleanTape { CleanTape { song, scraps } }
+
+pub fn CleanTape.frames(self) -> List<Frame?> {
+  claim result.size == @song.beats.size
+  claim every at, frame in result { verdict(@song, frame, at) == :right }
+
+  List.filled_by(@song.beats.size, at => frame_at(@scraps, at))
+}
+
 // One scrap is heard just before this beat, and another at it. So the edge of a gap isn't a splice.
 pub spec fn is_splice(scraps: [Scrap], at: Int) -> Bool {
   any before in 0..scraps.size {
