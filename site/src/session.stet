@@ -37,7 +37,7 @@ pub live splices = tape.splices(@scraps, @length)
 
 pub live score = tape.score(@song, @settled)
 pub live is_finished = @score is not none
-pub live clean_tape = @score.map(_ => tape.as_clean(@song, @scraps))
+pub live clean_tape = tape.as_clean(@song, @settled)
 pub var times_finished = 0
 
 // A hint is explained until the player next moves or plays something.

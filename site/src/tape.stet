@@ -103,7 +103,12 @@ pub fn is_finished(song: Song, scraps: [Scrap]) -> Bool {
 pub type CleanTape { pub readonly song: Song, scraps: List<Scrap> }
   claim is_finished(@song, @scraps)
 
-pub fn as_clean(song: Song, scraps: [Scrap]) -> CleanTape { CleanTape { song, scraps } }
+pub fn as_clean(song: Song, scraps: [Scrap]) -> CleanTape? {
+  claim (result is not none) == is_finished(song, scraps)
+  claim if result is some(clean) { clean.song == song and clean.scraps == scraps }
+
+  if is_finished(song, scraps) { CleanTape { song, scraps } } else { none }
+}
 
 pub fn CleanTape.frames(self) -> List<Frame?> {
   claim result.size == @song.beats.size
