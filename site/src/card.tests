@@ -84,6 +84,13 @@ test "a hint is explained while the tape plays, and gives way to advice at the n
   expect tab.has_text(css("#card p"), "The announcer talks over beat 5.")
 }
 
+test "a hint is explained while Compare is playing" {
+  tab = open_tab("/")
+  tab.click("Compare")
+  tab.click("Hint")
+  expect tab.texts(css("#card p")) == ["Take 4 was backward, and belongs here."]
+}
+
 test "the tape starts by itself only on a move that finishes it" {
   tab = open_tab("/")
   finish(tab)
