@@ -1,5 +1,6 @@
 import test_tabs { BrowserTab, css, open_tab, role, wait }
 import ./helpers { FakeSpeaker, arrange, click_times, finish, jingle, sound, span }
+import ./keys { Shortcut }
 import ./speaker { Speaker }
 
 with test_tabs, Speaker = FakeSpeaker {}
@@ -89,6 +90,29 @@ test "a hint is explained while Compare is playing" {
   tab.click("Compare")
   tab.click("Hint")
   expect tab.texts(css("#card p")) == ["Take 4 was backward, and belongs here."]
+}
+
+test "whatever is playing, a hint is explained until a key moves a scrap or starts a sound" {
+  tab = open_tab("/")
+  playing = each(Shortcut.cancel, Shortcut.play, Shortcut.listen, Shortcut.compare)
+  tab.press(playing.keys)
+  tab.click("Hint")
+  tab.focus(helpers.scrap(4))
+  saved = tab.stored(:unsent, "shelf")
+
+  pressed = Shortcut.all[each(0..Shortcut.all.size)]
+  tab.press(pressed.keys.replace("mod", "ctrl"))
+  has_moved = tab.stored(:unsent, "shelf") != saved
+
+  has_started = match pressed {
+    :play => playing == :cancel
+    :compare => playing != :compare
+    // The hint has selected another scrap than the one that was playing.
+    :listen => true
+    else => false
+  }
+
+  expect tab.has_text(css("#card p"), "belongs here") == not (has_moved or has_started)
 }
 
 test "the tape starts by itself only on a move that finishes it" {
