@@ -22,11 +22,15 @@ fn mark_at(at: Int) -> Verdict? {
   if @heard.has((at, frame)) { tape.verdict(session.song, frame, at) } else { none }
 }
 
-pub action play(chosen: Program) {
+pub fn play(chosen: Program) {
+  session.dismiss_hint()
+  perform(chosen)
+}
+
+action perform(chosen: Program) {
   restart if running
 
   if not Speaker.reset() { toasts.show("This browser can't make sound.") }
-  session.dismiss_hint()
   @playing = chosen
   @sounding = none
   var due = now() + lead / 2.0
@@ -47,7 +51,7 @@ pub action play(chosen: Program) {
 
 pub fn stop() {
   if @playing is none { return }
-  play.stop()
+  perform.stop()
   _ = Speaker.reset()
   @playing = none
   @sounding = none
@@ -67,10 +71,11 @@ pub fn compare_or_stop() {
   if @playing is some(:compare(_)) { stop() } else { play(:compare(session.selected)) }
 }
 
+// A hint selects its scrap too, so this leaves the hint showing.
 task compare_the_selected_scrap {
   restart on session.selected
 
-  if @playing is some(:compare(_)) { play(:compare(session.selected)) }
+  if @playing is some(:compare(_)) { perform(:compare(session.selected)) }
 }
 
 // Gives the time at which the beat will start. If the page has fallen behind, that's later than it

@@ -123,9 +123,9 @@ pub fn redo_move() {
 
 fn after_change() {
   @held = none
-  @fresh_hint = none
-  key = (@level, @number)
   places = @settled.map(scrap => scrap.place)
+  if places != @work.places { @fresh_hint = none }
+  key = (@level, @number)
   finished_in = @score
   @saved.change(it => it.works.get_or_insert(key, Work {}).record(places, finished_in))
 }
