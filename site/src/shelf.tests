@@ -63,6 +63,14 @@ test "two tabs share their work, and Undo in one can't erase the other's" {
   expect first.count(css(".scrap")) == 5 and first.is_enabled("Undo")
 }
 
+test "after a move in another tab, the keys still move the scrap that has the focus" {
+  first = open_tab("/")
+  first.focus(scrap(3))
+  arrange(open_tab("/"), 2, slide: 1)
+  first.press("right")
+  expect span(first, 3) == "beats 5 to 20" and span(first, 1) == "beats 1 to 12"
+}
+
 test "saved work that makes no sense is ignored" {
   too_long = Place { left: 0, start: 0, end: 30 }
   var saved = Shelf {}
