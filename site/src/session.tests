@@ -1,5 +1,5 @@
-// Compares the page with a plain model of its history and its saves. The model moves scraps by the
-// proved rules, so this tests only the code between those and the controls.
+// Compares the page with a plain model of its history, its selection and its saves. The model moves
+// scraps by the proved rules, so this tests only the code between those and the controls.
 import json
 import test_tabs { BrowserTab, css, open_tab }
 import ./helpers { FakeSpeaker }
@@ -13,6 +13,7 @@ type Step =
   | nudge(Lane, Grip, is_right: Bool)
   | turn(Lane)
   | tick(Lane)
+  | turn_in_another_tab(Lane)
   | start_over
   | undo
   | redo
@@ -24,9 +25,15 @@ type Steps = List<Step> where it.size <= 10
 const as_dealt = deal(:jingle, 1).scraps
 
 // `versions` has each arrangement that Undo or Redo can reach, and `at` is the one on the mat.
-data Model { versions: List<List<Scrap>>, at: Int = 0 }
+data Model { versions: List<List<Scrap>>, at: Int = 0, selected: Lane = 0 }
 
 fn Model.follow(edit self, step: Step) {
+  @selected = match step {
+    :nudge(lane, _, _) | :turn(lane) | :tick(lane) => lane
+    :reload | :visit_next_song => 0
+    :turn_in_another_tab(_) | :start_over | :undo | :redo => @selected
+  }
+
   var next = copy @versions[@at]
   match step {
     :nudge(lane, grip, is_right) =>
@@ -39,6 +46,11 @@ fn Model.follow(edit self, step: Step) {
       @at = (@at + if step == :undo { -1 } else { 1 }).clamp(0, @versions.size - 1)
       return
     }
+    :turn_in_another_tab(lane) => {
+      next[lane] = next[lane].after(:reverse)
+      self = Model { versions: [next], selected: @selected }
+      return
+    }
     :reload | :visit_next_song => {
       self = Model { versions: [next] }
       return
@@ -49,6 +61,10 @@ fn Model.follow(edit self, step: Step) {
   @at += 1
   @versions.truncate(@at)
   @versions.push(next)
+}
+
+fn stored_shelf(tab: BrowserTab) -> Shelf {
+  json.decode<Shelf>(tab.stored(:unsent, "shelf") else `{}`)
 }
 
 fn perform(tab: BrowserTab, step: Step) {
@@ -65,9 +81,16 @@ fn perform(tab: BrowserTab, step: Step) {
     }
     :turn(lane) => tab.press_in(helpers.scrap(lane + 1), "r")
     :tick(lane) => tab.click("Take {lane + 1} is on the tape")
+    :turn_in_another_tab(lane) => {
+      var shelf = stored_shelf(tab)
+      var theirs = shelf.work_on(:jingle, 1).restore(as_dealt)
+      theirs[lane] = theirs[lane].after(:reverse)
+      shelf.works[(:jingle, 1)] = Work { places: theirs.map(scrap => scrap.place) }
+      tab.store(:unsent, "shelf", json.encode(shelf))
+    }
     :start_over => tab.click("Start over")
-    :undo => tab.press_in(helpers.scrap(1), "ctrl+z")
-    :redo => tab.press_in(helpers.scrap(1), "ctrl+shift+z")
+    :undo => tab.press("ctrl+z")
+    :redo => tab.press("ctrl+shift+z")
     :reload => tab.reload()
     :visit_next_song => {
       tab.click("Next song")
@@ -92,8 +115,8 @@ fn expect_agreement(steps: [Step]) {
     expect tab.texts(css("dd"))[1] == "{tape.splices(expected, 32).size}"
     expect tab.is_enabled("Undo") == (model.at > 0)
     expect tab.is_enabled("Redo") == (model.at < model.versions.size - 1)
-    stored = json.decode<Shelf>(tab.stored(:unsent, "shelf") else `{}`)
-    expect stored.work_on(:jingle, 1).restore(as_dealt) == expected
+    expect tab.texts(css(".chosen b")) == ["Take {model.selected + 1}"]
+    expect stored_shelf(tab).work_on(:jingle, 1).restore(as_dealt) == expected
   }
 }
 
@@ -105,6 +128,6 @@ test "after any steps, the page shows and saves what a plain history has" (steps
 test "every kind of step is saved at once, Redo and Start over included" {
   expect_agreement([
     :nudge(2, :middle, true), :nudge(1, :end, false), :turn(1), :undo, :redo, :visit_next_song,
-    :tick(3), :start_over, :undo, :nudge(0, :start, true), :reload,
+    :tick(3), :turn_in_another_tab(4), :start_over, :undo, :nudge(0, :start, true), :reload,
   ])
 }
