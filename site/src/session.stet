@@ -58,6 +58,7 @@ pub fn skip_songs(count: Int) { open(@level, SongNumber.of(@number + count) else
 fn open(new_level: Level, new_number: SongNumber) {
   @level = new_level
   @number = new_number
+  @selected = 0
   @saved.change(it => {
     it.level = new_level
     it.numbers[new_level] = new_number
@@ -72,7 +73,6 @@ fn load_work() {
   if restored == @settled { return }
   @settled = restored
   @history.clear()
-  @selected = 0
   @held = none
   @fresh_hint = none
 }
