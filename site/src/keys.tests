@@ -44,6 +44,14 @@ test "Space plays and stops, unless a button has the focus" {
   expect tab.is_visible("Play tape") and span(tab, 1) == "beats 2 to 13"
 }
 
+test "the tape goes on playing while Space is held" {
+  tab = open_tab("/")
+  tab.key_down("space")
+  tab.key_repeat("space")
+  tab.key_up("space")
+  expect tab.is_visible("Stop") and Speaker.reset.calls.size == 1
+}
+
 test "keys do nothing while the help is open" {
   tab = open_tab("/")
   tab.click("How to play")
