@@ -1,4 +1,4 @@
-import test_tabs { css, open_tab, wait }
+import test_tabs { BrowserTab, css, open_tab, wait }
 import ./helpers { FakeSpeaker, scrap, sound, span }
 import ./speaker { Speaker }
 
@@ -50,6 +50,42 @@ test "the tape goes on playing while Space is held" {
   tab.key_repeat("space")
   tab.key_up("space")
   expect tab.is_visible("Stop") and Speaker.reset.calls.size == 1
+}
+
+// Take 3 has room to go two steps each way, and there are two moves to undo and two to redo.
+fn with_room_to_move(browser: Str) -> BrowserTab {
+  tab = open_tab("/", browser: browser)
+  for key in ["down", "s", "d", "right", "ctrl+z"] {
+    for _ in 0..2 { tab.press(key) }
+  }
+
+  tab
+}
+
+// How the scraps lie, which is selected, and what's playing.
+fn outcome(tab: BrowserTab) -> (Text?, List<Text>, Int) {
+  (
+    tab.stored(:unsent, "shelf"),
+    tab.texts(css(".chosen b, .tape button")),
+    tab.count(css("[aria-pressed=true]")),
+  )
+}
+
+test "a held key repeats, unless that would take back its first press" {
+  set_time_limit(120s)
+  chord = Shortcut.all[each(0..Shortcut.all.size)].keys.replace("mod", "ctrl")
+  tapped = with_room_to_move("tapped")
+  at_first = outcome(tapped)
+  tapped.press(chord)
+  after_one = outcome(tapped)
+  tapped.press(chord)
+  after_two = outcome(tapped)
+
+  held = with_room_to_move("held")
+  keys = chord.split('+').list()
+  for key in keys { held.key_down(key) }
+  held.key_repeat(keys[keys.size - 1])
+  expect outcome(held) == if after_two == at_first { after_one } else { after_two }
 }
 
 test "keys do nothing while the help is open" {
