@@ -29,7 +29,9 @@ var listener = shortcuts.Listener()
 pub fn press(event: KeyEvent) {
   // Space still presses the control that has the focus.
   if event.key == " " and not Window.find("button:focus, input:focus", "").is_empty() { return }
-  if @listener.press(event, commands) is some(shortcut) { run(shortcut) }
+  shortcut = @listener.press(event, commands) else return
+  is_toggle = shortcut is :play | :listen | :compare | :turn | :lay
+  if not (is_toggle and event.repeat) { run(shortcut) }
 }
 
 fn run(shortcut: Shortcut) {
