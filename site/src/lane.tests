@@ -82,6 +82,15 @@ test "a second finger doesn't end the first one's drag" {
   expect span(tab, 3) == "beats 8 to 23" and span(tab, 4) == "beats 12 to 26"
 }
 
+test "a touch that's interrupted doesn't end the mouse's drag" {
+  tab = open_tab("/")
+  pull(tab, 8.0, 12.0)
+  tab.finger_down(scrap(5), 100.0, 20.0)
+  tab.cancel_touch()
+  tab.pointer_up()
+  expect span(tab, 3) == "beats 8 to 23"
+}
+
 test "Escape or Undo in the middle of a drag puts the scrap back" {
   tab = open_tab("/")
   pull(tab, 8.0, 12.0)
