@@ -91,6 +91,22 @@ test "a touch that's interrupted doesn't end the mouse's drag" {
   expect span(tab, 3) == "beats 8 to 23"
 }
 
+test "nothing that a finger does on any scrap changes the mouse's drag" {
+  tab = open_tab("/")
+  pull(tab, 8.0, 10.0)
+  touched = scrap(each(3, 5))
+  tab.finger_down(touched, 100.0, 20.0)
+
+  // It stays still, goes along the lane, or goes up, which the browser takes for a scroll.
+  (x, y) = each((100.0, 20.0), (250.0, 20.0), (100.0, -60.0))
+  tab.finger_move(touched, x, y)
+  if each(false, true) { tab.cancel_touch() } else { tab.finger_up() }
+  expect span(tab, 3) == "beats 6 to 21"
+  tab.point_at(css(track), x_of(tab, 12.0), 25.0)
+  tab.pointer_up()
+  expect span(tab, 3) == "beats 8 to 23" and span(tab, 5) == "beats 18 to 30"
+}
+
 test "Escape or Undo in the middle of a drag puts the scrap back" {
   tab = open_tab("/")
   pull(tab, 8.0, 12.0)
