@@ -88,7 +88,7 @@ pub view Lane(lane: Int, scrap: Scrap) {
         // This handler makes the scrap keep hold of the pointer. The track does the measuring.
         on.pointermove={}
         on.pointerup={session.let_go(event.id)}
-        on.pointercancel={session.cancel_drag()}
+        on.pointercancel={session.lose_hold(event.id)}
       >
         <Strip frames={List.filled_by(place.length(), i => scrap.frame_at(place.start + i))}/>
         for at in place.start..place.end {

@@ -145,4 +145,8 @@ pub fn let_go(pointer: Int) {
   if @held is some(drag) and drag.pointer == pointer { put(drag.lane, @scraps[drag.lane]) }
 }
 
+pub fn lose_hold(pointer: Int) {
+  if @held?.pointer == pointer { cancel_drag() }
+}
+
 pub fn cancel_drag() { @held = none }
