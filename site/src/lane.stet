@@ -89,6 +89,8 @@ pub view Lane(lane: Int, scrap: Scrap) {
         on.pointermove={}
         on.pointerup={session.let_go(event.id)}
         on.pointercancel={session.lose_hold(event.id)}
+        // If a menu opens during a drag, there's neither a release nor a cancel.
+        on.lostpointercapture={session.lose_hold(event.id)}
       >
         <Strip frames={List.filled_by(place.length(), i => scrap.frame_at(place.start + i))}/>
         for at in place.start..place.end {

@@ -62,6 +62,14 @@ test "a click only selects" {
   expect tab.texts(css(".chosen b")) == ["Take 3"] and tab.is_disabled("Undo")
 }
 
+test "a finger can trim a scrap by its grip" {
+  tab = open_tab("/")
+  tab.finger_down(css(track), x_of(tab, 3.1), 25.0)
+  tab.finger_move(css(track), x_of(tab, 6.0), 25.0)
+  tab.finger_up()
+  expect span(tab, 3) == "beats 7 to 19" and tab.is_enabled("Undo")
+}
+
 test "an interrupted touch puts the scrap back" {
   tab = open_tab("/")
   tab.finger_down(css(track), x_of(tab, 8.0), 25.0)
