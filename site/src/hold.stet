@@ -1,5 +1,5 @@
 // A scrap that's being dragged. Pointer positions are in beats along the tape, with fractions.
-import ./scrap { Place, Scrap }
+import ./scrap { Place, Scrap, nearest }
 
 pub type Grip = middle | start | end
 
@@ -27,14 +27,14 @@ pub fn pulled(scrap: Scrap, grip: Grip, beats: Int) -> Scrap {
     :end => after == Place { ..before, end: after.end }
   }
 
-  // It goes as far as it's pulled, if there's room.
+  // It goes as far as it's pulled, or as far as there's room for.
   spec start = before.start + beats
   spec end = before.end + beats
   spec right = before.left + scrap.recording.chatter.size
   claim match grip {
-    :middle => if 0 <= start and end <= scrap.tape_length { after.start == start }
-    :start => if max(before.left, 0) <= start < before.end { after.start == start }
-    :end => if before.start < end <= min(right, scrap.tape_length) { after.end == end }
+    :middle => after.start == nearest(start, 0, scrap.tape_length - (before.end - before.start))
+    :start => after.start == nearest(start, max(before.left, 0), before.end - 1)
+    :end => after.end == nearest(end, before.start + 1, min(right, scrap.tape_length))
   }
 
   if beats == 0 { return scrap }

@@ -101,7 +101,7 @@ fn Scrap.place_after(self, move: Move) -> Place {
 }
 
 // The nearest beat to `wanted` that's from `low` to `high`.
-spec fn nearest(wanted: Int, low: Int, high: Int) -> Int { max(low, min(wanted, high)) }
+pub spec fn nearest(wanted: Int, low: Int, high: Int) -> Int { max(low, min(wanted, high)) }
 
 // A slide stops at the ends of the tape.
 pub proof fn sliding_only_moves_the_sound(scrap: Scrap, to: Int, at: Int, moved_to: Int) {
