@@ -7,9 +7,18 @@ composes each song, and synthesizes both the band and the announcer.
 It's written in Stet, whose pages are experimental. It has only been tried in Chromium.
 
     stet run --watch       # serves the page, and needs Node 22.15 or later
-    stet test --scripts    # needs Chromium; without --scripts, the real speaker isn't tested
+    stet test --scripts    # needs Chromium; without --scripts, the scripts in test aren't run
     stet prove
     stet release --scripts # writes the site to site/dist
+
+## Open questions
+
+- **Should par be the fewest splices?** It's the count in the page's own answer. No Jingle can be done
+  in fewer, but about three in four Singles and Extendeds can.
+- **Should the keyboard start the tape at any beat?** A click on the tape can. The ruler's buttons
+  start it only at a bar, which is up to three beats sooner.
+- **Should sound be made further ahead?** Each beat is made 0.2 s early, so a move is heard quickly.
+  With Chromium slowed sixfold, Compare then has gaps of up to 60 ms, though the tape has none.
 
 ## How to play
 
@@ -23,7 +32,8 @@ It's written in Stet, whose pages are experimental. It has only been tried in Ch
 
 Par is the number of splices in the page's own answer, which isn't always the fewest. There are 999
 songs at each of three lengths, and the browser saves your work on each. Hints are counted but cost
-nothing. **Show the notes** lets you play by eye, and **How to play** lists the keys.
+nothing. **Show the notes** lets you play by eye, and **How to play** lists the keys. A held key
+repeats, unless a second press would take back the first.
 
 ## The rules that it keeps
 
@@ -34,7 +44,8 @@ nothing. **Show the notes** lets you play by eye, and **How to play** lists the 
 - **Cuts fall on whole beats,** since a position is an integer. Sliding only moves a scrap's beats, and
   turning mirrors them. Trimming only takes them off an end, and leaves at least one. Pulling that end
   out brings the same beats back. Laying or lifting a scrap leaves its place alone (scrap.stet). A drag
-  of some beats moves just the part that's held, by that many if there's room (hold.stet).
+  of some beats moves just the part that's held, by that many or as far as there's room for
+  (hold.stet).
 - **Playback uses exactly the scraps as arranged** (program.stet, tape.stet).
   - The tape cues every beat in turn, to its end. It's blank only where no scrap lies, and otherwise
     has the one scrap that's on top.
@@ -45,6 +56,8 @@ nothing. **Show the notes** lets you play by eye, and **How to play** lists the 
   forward, has no chatter and has the song's list of notes, whichever take or chorus it came from. The
   tape is finished exactly when every beat is right (tape.stet), and until then there's a hint
   (hint.stet).
+- **Only a finished tape can be kept as a file,** and each of the beats that it gives is right
+  (tape.stet).
 - **The score is the number of splices,** and only a finished tape has one. A splice is counted at
   each beat where one scrap takes over from another, and nowhere else, so the sound can't jump without
   one. Par is counted in the same way (tape.stet, puzzle.stet).
@@ -72,16 +85,20 @@ or making cues into sound.
   samples for a finished tape, Compare, Listen, Stop and a page that falls behind, all on Jingle 1.
   Chromium renders that sound into memory, on the test's clock, so no test uses a sound card, real time
   or a browser's own rules about when sound may start.
-- Undo, Redo, Start over and saving, against a plain model on generated steps.
+- Undo, Redo, Start over, the selection, saving and another tab's moves, against a plain model on
+  generated steps.
+- That moves outlast a browser that's killed three seconds later (test/crash.mjs).
+- That a drag follows only its own pointer, and is put back if its release is lost
+  (test/lost-release.mjs).
 - Which saved places suit a scrap, at each limit of `Place.fits`.
-- That hints lead to a finished tape, the marks, the figures on the card, the advice, the drawings,
-  turning the pointer's moves into beats, and the keys.
+- That hints are explained and lead to a finished tape, the marks and the faults that they name, the
+  figures on the card, the advice, the drawings, turning the pointer's moves into beats, and the keys.
 
 Nobody has yet judged the music by ear.
 
 ## The code
 
-It's all in site/src, but for the test of the real speaker, which is in test.
+It's all in site/src, but for the scripts that drive Chromium themselves, which are in test.
 
 | For | Files |
 |-|-|
@@ -93,6 +110,9 @@ It's all in site/src, but for the test of the real speaker, which is in test.
 
 A song comes from its level and number, so a change to the composer or the dealer changes the songs
 that people's saved work belongs to. The digests in puzzle.tests then fail.
+
+Work is saved in the storage area `:unsent`. The first release's shelf, in `:local`, is read until
+something has been saved there, and is never written. So a rollback finds only that older work.
 
 The page uses Stet's look, icons, dialog, toasts, shortcuts and extra/undo. It leaves out
 extra/sortable, because scraps overlap at any beat and aren't a list in order. It leaves out
