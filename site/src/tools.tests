@@ -1,5 +1,7 @@
-import test_tabs { css, open_tab }
+import json
+import test_tabs { BrowserTab, css, open_tab }
 import ./helpers { click_times, scrap, span }
+import ./shelf { Shelf }
 
 with test_tabs
 
@@ -41,4 +43,30 @@ test "a scrap's checkbox puts it on the tape and takes it off" {
   expect tab.count(css(".splice")) == 1
   tab.click("Take 2 is on the tape")
   expect tab.count(css(".splice")) == 0
+}
+
+fn tab_to(tab: BrowserTab, target: Str) {
+  for _ in 0..40 {
+    if not tab.is_focused(target) { tab.press("tab") }
+  }
+
+  expect tab.is_focused(target)
+}
+
+test "a tool that's reached by Tab works on the scrap that was chosen" {
+  set_time_limit(120s)
+  tab = open_tab("/")
+  tab.resize(1280, 800)
+  tab.focus(scrap(1))
+  for _ in 0..3 { tab.press("down") }
+  tab_to(tab, "Turn around")
+  tab.press("enter")
+  tab_to(tab, "Slide left")
+  for _ in 0..8 { tab.press("enter") }
+  expect span(tab, 4) == "beats 4 to 18" and span(tab, 5) == "beats 18 to 30"
+
+  shelf = json.decode<Shelf>(tab.stored(:unsent, "shelf") else panic("moves are saved"))
+  places = shelf.work_on(:jingle, 1).places
+  expect places[3].is_on_tape and not places[3].is_backward
+  expect places[4].is_backward and not places[4].is_on_tape
 }
