@@ -123,3 +123,42 @@ test "Escape or Undo in the middle of a drag puts the scrap back" {
   tab.pointer_up()
   expect span(tab, 3) == "beats 4 to 19" and tab.is_disabled("Undo")
 }
+
+test "Tab and Shift+Tab reach every control and just the selected scrap, which stays selected" {
+  set_time_limit(120s)
+  tab = open_tab("/")
+  chosen = each(1..=5)
+
+  // A move to undo and one to redo enable every tool.
+  tab.focus(scrap(chosen))
+  for key in ["r", "r", "ctrl+z"] { tab.press(key) }
+
+  var controls = List<Text>()
+  for number in 1..=5 {
+    controls.extend(["Take {number} is on the tape", "Listen to take {number}"])
+    if number == chosen { controls.push("Take {number}") }
+  }
+
+  controls.extend([
+    "Compare", "Turn around", "Slide left", "Slide right", "Trim start left", "Trim start right",
+    "Trim end left", "Trim end right", "Undo", "Redo", "Start over",
+  ])
+
+  tab.focus("How to play")
+  expect stops(tab, "tab", "Start over", chosen) == controls
+  expect stops(tab, "shift+tab", "How to play", chosen) == controls.reversed()[1..]
+}
+
+// Presses the key until it reaches `last`, and names each stop that's in a lane or the tools.
+fn stops(tab: BrowserTab, key: Str, last: Str, chosen: Int) -> List<Text> {
+  stop = css(".lane:has(.scrap) :focus, .tools :focus")
+  var names = List<Text>()
+  for _ in 0..50 {
+    tab.press(key)
+    expect tab.texts(css(".chosen b")) == ["Take {chosen}"]
+    if tab.count(stop) == 1 { names.push(tab.name_of(stop)) }
+    if tab.is_focused(last) { return names }
+  }
+
+  panic("{key} never reached {last}")
+}

@@ -14,6 +14,7 @@ type Step =
   | turn(Lane)
   | tick(Lane)
   | turn_in_another_tab(Lane)
+  | tab_along(is_back: Bool)
   | start_over
   | undo
   | redo
@@ -31,7 +32,7 @@ fn Model.follow(edit self, step: Step) {
   @selected = match step {
     :nudge(lane, _, _) | :turn(lane) | :tick(lane) => lane
     :reload | :visit_next_song => 0
-    :turn_in_another_tab(_) | :start_over | :undo | :redo => @selected
+    :turn_in_another_tab(_) | :tab_along(_) | :start_over | :undo | :redo => @selected
   }
 
   var next = copy @versions[@at]
@@ -41,6 +42,7 @@ fn Model.follow(edit self, step: Step) {
     :turn(lane) => next[lane] = next[lane].after(:reverse)
     :tick(lane) =>
       next[lane] = next[lane].after(if next[lane].place.is_on_tape { :lift } else { :lay })
+    :tab_along(_) => return
     :start_over => next = as_dealt
     :undo | :redo => {
       @at = (@at + if step == :undo { -1 } else { 1 }).clamp(0, @versions.size - 1)
@@ -88,6 +90,9 @@ fn perform(tab: BrowserTab, step: Step) {
       shelf.works[(:jingle, 1)] = Work { places: theirs.map(scrap => scrap.place) }
       tab.store(:unsent, "shelf", json.encode(shelf))
     }
+    :tab_along(is_back) => for _ in 0..4 {
+      tab.press(if is_back { "shift+tab" } else { "tab" })
+    }
     :start_over => tab.click("Start over")
     :undo => tab.press("ctrl+z")
     :redo => tab.press("ctrl+shift+z")
@@ -127,7 +132,8 @@ test "after any steps, the page shows and saves what a plain history has" (steps
 
 test "every kind of step is saved at once, Redo and Start over included" {
   expect_agreement([
-    :nudge(2, :middle, true), :nudge(1, :end, false), :turn(1), :undo, :redo, :visit_next_song,
-    :tick(3), :turn_in_another_tab(4), :start_over, :undo, :nudge(0, :start, true), :reload,
+    :nudge(2, :middle, true), :nudge(1, :end, false), :turn(1), :tab_along(false), :undo, :redo,
+    :visit_next_song, :tick(3), :tab_along(true), :turn_in_another_tab(4), :start_over, :undo,
+    :nudge(0, :start, true), :reload,
   ])
 }
