@@ -35,6 +35,9 @@ songs at each of three lengths, and the browser saves your work on each. Hints a
 nothing. **Show the notes** lets you play by eye, and **How to play** lists the keys. A held key
 repeats, unless a second press would take back the first.
 
+The tools work on the selected scrap. Up and Down choose another. Tab and Shift+Tab never do, and among
+the scraps they stop only at that one.
+
 ## The rules that it keeps
 
 ### Proved
@@ -85,7 +88,7 @@ or making cues into sound.
   samples for a finished tape, Compare, Listen, Stop and a page that falls behind, all on Jingle 1.
   Chromium renders that sound into memory, on the test's clock, so no test uses a sound card, real time
   or a browser's own rules about when sound may start.
-- Undo, Redo, Start over, the selection, saving and another tab's moves, against a plain model on
+- Undo, Redo, Start over, the selection, Tab, saving and another tab's moves, against a plain model on
   generated steps.
 - That moves outlast a browser that's killed three seconds later (test/crash.mjs).
 - That a drag follows only its own pointer, and is put back if its release is lost

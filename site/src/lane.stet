@@ -74,7 +74,8 @@ pub view Lane(lane: Int, scrap: Scrap) {
         class="scrap"
         id="scrap-{lane}"
         role="slider"
-        tabindex="0"
+        // The focus selects a scrap, so Tab has to pass over the others.
+        tabindex={if session.selected == lane { 0 } else { -1 }}
         aria-label="Take {name}"
         aria-valuemin="1"
         aria-valuemax={scrap.tape_length - place.length() + 1}
