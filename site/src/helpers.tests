@@ -9,7 +9,7 @@
 //   5     19..32      20, 21         17, backward
 //
 // Its choruses start at beats 4 and 20, and are alike for six beats.
-import test_tabs { BrowserTab, css }
+import test_tabs { BrowserTab, css, open_tab }
 import ./puzzle { deal }
 import ./scrap { Frame }
 import ./speaker { Speaker }
@@ -81,4 +81,41 @@ pub fn finish(tab: BrowserTab) {
   arrange(tab, 4, turn: true, slide: -8, trim: 3)
   arrange(tab, 3, slide: 9, trim: 2)
   arrange(tab, 5, turn: true, slide: 2, trim: 3)
+}
+
+pub fn open_at_size(level: Str, width: Int, height: Int) -> BrowserTab {
+  tab = open_tab("/")
+  tab.resize(width, height)
+  tab.click(level)
+  tab
+}
+
+// How far a scrap is inside each edge of the part of the mat that shows. The take names are on its
+// left, and the tools are below it.
+pub data Clearance { left: F64, right: F64, above: F64, below: F64 }
+
+pub fn clearance(tab: BrowserTab, target: Str) -> Clearance {
+  box = tab.bounding_box(target)
+  names = tab.bounding_box(css(".tape .margin"))
+  bench = tab.bounding_box(css(".bench"))
+  tools_top = tab.bounding_boxes(css(".tools, .tools > *")).map(part => part.y).min()
+    else panic("there are tools")
+
+  Clearance {
+    left: box.x - (names.x + names.width),
+    right: bench.x + bench.width - (box.x + box.width),
+    above: box.y,
+    below: tools_top - (box.y + box.height),
+  }
+}
+
+pub fn is_in_sight(tab: BrowserTab, target: Str) -> Bool {
+  room = clearance(tab, target)
+  [room.left, room.right, room.above, room.below].all(pixels => pixels >= 0.0)
+}
+
+// Where the mat's corner is in the window, which changes when the mat or the page scrolls.
+pub fn view_of(tab: BrowserTab) -> (F64, F64) {
+  mat = tab.bounding_box(css(".mat"))
+  (mat.x, mat.y)
 }
