@@ -38,6 +38,16 @@ repeats, unless a second press would take back the first.
 The tools work on the selected scrap. Up and Down choose another. Tab and Shift+Tab never do, and among
 the scraps they stop only at that one.
 
+When a key or a tool selects, slides, trims or turns a scrap, the view moves just enough to have it **in
+sight**: all of its kept beats show, clear of the take names and the tools.
+
+- If it's too wide for that, the end that's being trimmed shows, or else its start.
+- A tick box or a Listen button selects its scrap, and so shows it too.
+- Undo, Redo and Start over show the scrap that they change, and leave the selection alone. If Start
+  over changes several, it shows the selected one if that's among them, and otherwise the top one.
+- Pressing or dragging a scrap doesn't move the view, and nor does Up or Down while one is held.
+- A move that finishes the tape shows the card instead, and plays the tape. Undo and Redo do neither.
+
 ## The rules that it keeps
 
 ### Proved
@@ -67,6 +77,9 @@ the scraps they stop only at that one.
 - **Saved places bring the scraps back as they were left,** and places that don't suit the scraps are
   ignored. Recording a score keeps the lower of that and the best so far. Neither a move nor a saved
   game changes what's on a scrap (scrap.stet, shelf.stet).
+- **The scroll that's worked out for a scrap is the shortest that shows all of it,** in whole pixels,
+  and is nothing if it shows already. If none would, it puts the chosen end at the edge (sight.stet).
+  Measuring the page, choosing the end, and when to scroll are only tested.
 
 The proofs are about calls that return. They don't rule out a panic, except in restoring saved places.
 The prover warns of overflow at beats near 2^63, but no tape has more than 64. Wherever it isn't proved
@@ -93,6 +106,8 @@ or making cues into sound.
 - That moves outlast a browser that's killed three seconds later (test/crash.mjs).
 - That a drag follows only its own pointer, and is put back if its release is lost
   (test/lost-release.mjs).
+- That each key and tool leaves its scrap in sight, and that the view moves no further than that, and at
+  no other time. Moving it leaves the scraps, the sound and Undo alone.
 - Which saved places suit a scrap, at each limit of `Place.fits`.
 - That hints are explained and lead to a finished tape, the marks and the faults that they name, the
   figures on the card, the advice, the drawings, turning the pointer's moves into beats, and the keys.
@@ -106,9 +121,9 @@ It's all in site/src, but for the scripts that drive Chromium themselves, which 
 | For | Files |
 |-|-|
 | Composing | song, phrasebook, composer |
-| The rules | scrap, tape, level, takes, puzzle, program, hold, hint, advice, shelf |
+| The rules | scrap, tape, level, takes, puzzle, program, hold, hint, advice, shelf, sight |
 | Sound | band, announcer, synth, wav, speaker |
-| State | session, playback, keys |
+| State | session, playback, keys, viewport |
 | Views | app, bench, lane, strip, sketch, tools, cassette, card, picker, help |
 
 A song comes from its level and number, so a change to the composer or the dealer changes the songs

@@ -18,8 +18,8 @@ body {
   background: radial-gradient(1100px 520px at 50% 0, #4d321f, #0000) no-repeat #1a130f;
 }
 
-/* This keeps a scrap that gets the focus clear of the tools. */
-html { scroll-padding-bottom: 170px }
+/* This keeps whatever Tab reaches clear of the tools, and leaves the page still for a tool itself. */
+main :not(.tools, .tools *) { scroll-margin-bottom: 170px }
 
 main {
   display: grid;

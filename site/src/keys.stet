@@ -2,6 +2,7 @@
 import widgets/shortcuts { Command }
 import ./playback
 import ./session
+import ./viewport
 
 pub table Shortcut | keys: Str     | label: Str {
   play             | "space"       | "Play the tape, or stop"
@@ -56,6 +57,6 @@ fn run(shortcut: Shortcut) {
 }
 
 fn go_to(lane: Int) {
-  session.select(lane)
-  Window.focus("scrap-{session.selected}")
+  session.select_and_show(lane)
+  viewport.focus(session.selected)
 }

@@ -23,7 +23,7 @@ fn grab(lane: Int, event: PointerEvent) {
 }
 
 fn listen(lane: Int) {
-  session.select(lane)
+  session.select_and_show(lane)
   playback.listen_or_stop()
 }
 

@@ -5,9 +5,10 @@ import ./hint { Hint, next_hint }
 import ./hold { Grip, Hold, pulled }
 import ./level { Level }
 import ./puzzle { deal }
-import ./scrap { Scrap }
+import ./scrap { Place, Scrap }
 import ./shelf { Shelf, SongNumber, Work }
 import ./tape
+import ./viewport
 
 // Only the area :unsent outlasts a browser that's killed. Until something is saved there, the shelf
 // is the one that the first release kept in :local.
@@ -79,12 +80,21 @@ fn load_work() {
 
 pub fn select(lane: Int) { @selected = lane.clamp(0, @settled.size - 1) }
 
-pub fn nudge(grip: Grip, beats: Int) { put(@selected, pulled(@settled[@selected], grip, beats)) }
+// Scrolling during a drag would move the scrap that's held, since its lane would pass under the
+// pointer.
+pub fn select_and_show(lane: Int) {
+  select(lane)
+  if @held is none { viewport.show(@selected, :middle) }
+}
 
-pub fn turn_around() { put(@selected, @settled[@selected].after(:reverse)) }
+pub fn nudge(grip: Grip, beats: Int) {
+  put_and_show(@selected, pulled(@settled[@selected], grip, beats), grip: grip)
+}
+
+pub fn turn_around() { put_and_show(@selected, @settled[@selected].after(:reverse)) }
 
 pub fn lay_or_lift(lane: Int) {
-  put(lane, @settled[lane].after(if @settled[lane].place.is_on_tape { :lift } else { :lay }))
+  put_and_show(lane, @settled[lane].after(if @settled[lane].place.is_on_tape { :lift } else { :lay }))
 }
 
 pub fn take_hint() {
@@ -105,20 +115,42 @@ fn put(lane: Int, take changed: Scrap) {
   after_change()
 }
 
+// A move that finishes the tape brings the card into view instead.
+fn put_and_show(lane: Int, take changed: Scrap, grip: Grip = :middle) {
+  finishes_before = @times_finished
+  put(lane, changed)
+  if @times_finished == finishes_before { viewport.show(lane, grip) }
+}
+
 pub fn start_over() {
+  before = @settled
   dealt = @puzzle.scraps
   @history.change(edit @settled, it => it = dealt)
   after_change()
+  show_change_from(before)
 }
 
 pub fn undo_move() {
+  before = @settled
   @history.undo(edit @settled)
   after_change()
+  show_change_from(before)
 }
 
 pub fn redo_move() {
+  before = @settled
   @history.redo(edit @settled)
   after_change()
+  show_change_from(before)
+}
+
+// This shows the selected scrap if that has changed, and otherwise the first that has.
+fn show_change_from(before: [Scrap]) {
+  changed = List.filled_by(before.size, lane => lane).filter(lane => before[lane] != @settled[lane])
+  lane = if changed.has(@selected) { @selected } else { changed.first() else return }
+  place = @settled[lane].place
+  only_end_moved = place == Place { ..before[lane].place, end: place.end }
+  viewport.show(lane, if only_end_moved { :end } else { :middle })
 }
 
 fn after_change() {
