@@ -145,3 +145,33 @@ test "a hint's scrap is on the same screen as its sentence and the Hint button" 
   expect is_in_sight(tab, helpers.scrap(4)) and shows_on_screen(tab, "Hint")
   expect shows_on_screen(tab, css("p", text: "Take 4 was backward, and belongs here."))
 }
+
+// Takes every hint, from the top of the page, and gives each one's take and where it put that.
+fn follow_hints(tab: BrowserTab, count: Int) -> List<Text> {
+  var placed = List<Text>()
+  for _ in 1..count {
+    tab.click("Hint")
+    [name, beats] = tab.texts(css(".chosen > *")) else panic("the tools name a scrap")
+    placed.push("{name} at {beats}")
+    expect is_in_sight(tab, css(".selected .scrap")) and shows_on_screen(tab, "Hint")
+    expect shows_on_screen(tab, css("p[role=status]", showing: "{name} "))
+  }
+
+  tab.click("Hint")
+  expect shows_on_screen(tab, css("#card"))
+  placed
+}
+
+test "every hint shows its scrap, its sentence and the button, until the last shows the card" {
+  set_time_limit(120s)
+  width = each(390, 1280)
+  if each(true, false) {
+    tab = open_at_size("Extended", width, 800)
+    expect follow_hints(tab, 14)[8] == "Take 5b at beats 37 to 57"
+    expect tab.has_text(css("#card"), "It took 9 splices, right on par. You had 14 hints.")
+  } else {
+    tab = open_at_size("Jingle", width, 800)
+    expect follow_hints(tab, 6)[0] == "Take 4 at beats 4 to 18"
+    expect tab.has_text(css("#card"), "It took 3 splices, right on par. You had 6 hints.")
+  }
+}
