@@ -46,7 +46,10 @@ sight**: all of its kept beats show, clear of the take names and the tools.
 - Undo, Redo and Start over show the scrap that they change, and leave the selection alone. If Start
   over changes several, it shows the selected one if that's among them, and otherwise the top one.
 - Pressing or dragging a scrap doesn't move the view, and nor does Up or Down while one is held.
-- A move that finishes the tape shows the card instead, and plays the tape. Undo and Redo do neither.
+- A hint shows its scrap. Its sentence and the Hint button are among the tools, which are always on
+  the screen.
+- A move or a hint that finishes the tape shows the card instead, and plays the tape. Undo and Redo
+  do neither.
 
 ## The rules that it keeps
 
@@ -106,8 +109,8 @@ or making cues into sound.
 - That moves outlast a browser that's killed three seconds later (test/crash.mjs).
 - That a drag follows only its own pointer, and is put back if its release is lost
   (test/lost-release.mjs).
-- That each key and tool leaves its scrap in sight, and that the view moves no further than that, and at
-  no other time. Moving it leaves the scraps, the sound and Undo alone.
+- That each key, tool and hint leaves its scrap in sight, and that the view moves no further than that,
+  and at no other time. Moving it leaves the scraps, the sound and Undo alone.
 - Which saved places suit a scrap, at each limit of `Place.fits`.
 - That hints are explained and lead to a finished tape, the marks and the faults that they name, the
   figures on the card, the advice, the drawings, turning the pointer's moves into beats, and the keys.

@@ -19,7 +19,7 @@ body {
 }
 
 /* This keeps whatever Tab reaches clear of the tools, and leaves the page still for a tool itself. */
-main :not(.tools, .tools *) { scroll-margin-bottom: 170px }
+main :not(.tools, .tools *) { scroll-margin-bottom: 190px }
 
 main {
   display: grid;

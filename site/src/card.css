@@ -14,7 +14,7 @@
 }
 
 .finished { border-color: #22804d; background: #ffe9a6; box-shadow: 0 0 44px #ffc94d77 }
-.finished .row { justify-content: end }
+.row { justify-content: end }
 
 dl { display: flex; gap: 0 6%; margin: 0; padding-bottom: 6px; border-bottom: 1px solid #2a1a1240 }
 dl > div { display: block }

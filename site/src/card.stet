@@ -27,26 +27,20 @@ pub view Card() {
         if session.work.hints_used > 0 {
           " You had {session.work.hints_used.with_noun("hint", "hints")}."
         }
-      } else if session.fresh_hint is some(hint) {
-        "Take {session.names[hint.lane]} {hint.remedy.words}."
       } else {
         {advice(session.scraps, playback.marks, playback.playing)}
       }
     </p>
-    <div class="row">
-      if session.clean_tape is some(clean) {
+    if session.clean_tape is some(clean) {
+      <div class="row">
         <button class="small" on.click={download(clean)}>
           <Icon name={icons.download}/>"Keep a copy"
         </button>
         <button class="small" on.click={picker.skip_songs(1)}>
           <Icon name={icons.skip_forward}/>"Another song"
         </button>
-      } else {
-        <button class="small" on.click={session.take_hint()}>
-          <Icon name={icons.lightbulb}/>"Hint"
-        </button>
-      }
-    </div>
+      </div>
+    }
   </section>
 }
 

@@ -72,7 +72,7 @@ test "hints line a scrap up and then cut it, and are counted even if they're und
   expect tab.is_visible("Take 4 goes on the tape, cut like this.")
     and span(tab, 4) == "beats 9 to 16"
   tab.click("Undo")
-  expect not tab.has_text(css("#card p"), "cut like this")
+  expect not tab.has_text(css(".hint"), "cut like this")
   click_times(tab, "Hint", 5)
   expect tab.has_text(css("#card p"), "right on par. You had 7 hints.")
 }
@@ -81,18 +81,19 @@ test "a hint is explained while the tape plays, and gives way to advice at the n
   tab = open_tab("/")
   tab.click("Play tape")
   tab.click("Hint")
-  expect tab.has_text(css("#card p"), "belongs here")
+  expect tab.has_text(css(".hint"), "belongs here")
   tab.click("Play from beat 5")
   wait(1s)
   tab.click("Stop")
   expect tab.has_text(css("#card p"), "The announcer talks over beat 5.")
+  expect not tab.has_text(css(".hint"), "belongs here")
 }
 
 test "a hint is explained while Compare is playing" {
   tab = open_tab("/")
   tab.click("Compare")
   tab.click("Hint")
-  expect tab.texts(css("#card p")) == ["Take 4 was backward, and belongs here."]
+  expect tab.texts(css(".hint")) == ["Take 4 was backward, and belongs here."]
 }
 
 test "whatever is playing, a hint is explained until a key moves a scrap or starts a sound" {
@@ -115,7 +116,7 @@ test "whatever is playing, a hint is explained until a key moves a scrap or star
     else => false
   }
 
-  expect tab.has_text(css("#card p"), "belongs here") == not (has_moved or has_started)
+  expect tab.has_text(css(".hint"), "belongs here") == not (has_moved or has_started)
 }
 
 test "the tape starts by itself only on a move that finishes it" {
@@ -158,7 +159,7 @@ fn follow_hints(tab: BrowserTab, count: Int) -> List<Text> {
   }
 
   tab.click("Hint")
-  expect shows_on_screen(tab, css("#card"))
+  expect shows_on_screen(tab, css("#card")) and not tab.has_text(css(".hint"), "Take")
   placed
 }
 

@@ -98,14 +98,11 @@ pub fn clearance(tab: BrowserTab, target: Str) -> Clearance {
   box = tab.bounding_box(target)
   names = tab.bounding_box(css(".tape .margin"))
   bench = tab.bounding_box(css(".bench"))
-  tools_top = tab.bounding_boxes(css(".tools, .tools > *")).map(part => part.y).min()
-    else panic("there are tools")
-
   Clearance {
     left: box.x - (names.x + names.width),
     right: bench.x + bench.width - (box.x + box.width),
     above: box.y,
-    below: tools_top - (box.y + box.height),
+    below: tab.bounding_box(css(".tools")).y - (box.y + box.height),
   }
 }
 

@@ -141,7 +141,7 @@ test "Tab and Shift+Tab reach every control and just the selected scrap, which s
 
   controls.extend([
     "Compare", "Turn around", "Slide left", "Slide right", "Trim start left", "Trim start right",
-    "Trim end left", "Trim end right", "Undo", "Redo", "Start over",
+    "Trim end left", "Trim end right", "Hint", "Undo", "Redo", "Start over",
   ])
 
   tab.focus("How to play")

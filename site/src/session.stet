@@ -101,7 +101,7 @@ pub fn take_hint() {
   given = next_hint(@puzzle, @settled) else return
   key = (@level, @number)
   @saved.change(it => it.works.get_or_insert(key, Work {}).hints_used += 1)
-  put(given.lane, Scrap { ..@settled[given.lane], place: given.place })
+  put_and_show(given.lane, Scrap { ..@settled[given.lane], place: given.place })
   @fresh_hint = given
 }
 

@@ -1,10 +1,12 @@
 .tools {
+  --between: 8px;
+  --hint-height: 20px;
   position: sticky;
   bottom: 8px;
   display: flex;
   flex-wrap: wrap;
   align-items: center;
-  gap: 8px;
+  gap: var(--between);
   padding: 8px;
   border-radius: 14px;
   background: #2c211a;
@@ -24,14 +26,31 @@
 
 .chosen small { color: inherit }
 button[aria-pressed="true"] { background: var(--take); color: var(--ink) }
-.history { display: flex; margin-left: auto }
+.history { display: flex; justify-content: end; gap: 4px; margin-left: auto }
+
+/* An empty hint takes no room, but stays on the page so that a screen reader hears it fill. */
+.hint { position: absolute; margin: 0 }
+
+/* The tools grow upward to hold a hint, so that no button moves from under the pointer. */
+.with-hint { margin-top: calc(-1 * (var(--hint-height) + var(--between))) }
+
+.with-hint .hint {
+  position: static;
+  flex-basis: 100%;
+  padding-inline: 10px;
+  border-radius: 6px;
+  background: var(--paper);
+  color: #22357f;
+  font: italic 1rem/var(--hint-height) var(--font-hand);
+}
 
 @media (max-width: 760px) {
-  .tools { bottom: 0; gap: 4px; padding: 6px; font-size: 0.75rem }
+  .tools { --between: 4px; bottom: 0; padding: 6px; font-size: 0.75rem }
   .tools > button { flex: 1 1 30%; padding-inline: 4px }
   .chosen { flex: 1 1 26%; width: auto; padding: 2px 8px; white-space: nowrap }
   .stepper { flex: 1 1 30% }
   .stepper button { width: 30px; min-width: 0 }
   .history { flex: 1 1 100% }
-  .history > :last-child { margin-left: auto }
+  .ask { margin-right: auto }
+  .history > :last-child { margin-left: 12% }
 }

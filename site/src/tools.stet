@@ -1,4 +1,5 @@
-// The buttons that work on the selected scrap.
+// The buttons that work on the selected scrap, and the hints. They stay on the screen as it
+// scrolls.
 import icons { Icon }
 import ./hold { Grip }
 import ./playback
@@ -7,7 +8,14 @@ import ./session
 pub view Tools() {
   scrap = session.scraps[session.selected]
 
-  <section class="tools take-{scrap.recording.take_number}" aria-label="Tools">
+  <section
+    class="tools take-{scrap.recording.take_number}"
+    class.with-hint={session.fresh_hint is not none}
+    aria-label="Tools"
+  >
+    <p class="hint" role="status">
+      if session.fresh_hint is some(hint) { "Take {session.names[hint.lane]} {hint.remedy.words}." }
+    </p>
     <p class="chosen">
       <b>"Take {session.names[session.selected]}"</b>
       <small>{scrap.place.span()}</small>
@@ -26,6 +34,11 @@ pub view Tools() {
     <Stepper label="Trim start" grip={:start}/>
     <Stepper label="Trim end" grip={:end}/>
     <div class="history">
+      if not session.is_finished {
+        <button class="ask" on.click={session.take_hint()}>
+          <Icon name={icons.lightbulb}/>"Hint"
+        </button>
+      }
       <button
         class="ghost icon"
         aria-label="Undo"

@@ -1,6 +1,6 @@
 import json
 import test_tabs { BrowserTab, css, open_tab }
-import ./helpers { click_times, scrap, span }
+import ./helpers { click_times, open_at_size, scrap, span }
 import ./shelf { Shelf }
 
 with test_tabs
@@ -69,4 +69,14 @@ test "a tool that's reached by Tab works on the scrap that was chosen" {
   places = shelf.work_on(:jingle, 1).places
   expect places[3].is_on_tape and not places[3].is_backward
   expect places[4].is_backward and not places[4].is_on_tape
+}
+
+test "no button moves when a hint's sentence comes or goes" {
+  tab = open_at_size("Jingle", each(390, 1280), each(800, 1200))
+  buttons = css(".tools button")
+  before = tab.bounding_boxes(buttons)
+  tab.click("Hint")
+  expect tab.has_text(css(".hint"), "Take 4") and tab.bounding_boxes(buttons) == before
+  tab.click("Slide left")
+  expect not tab.has_text(css(".hint"), "Take 4") and tab.bounding_boxes(buttons) == before
 }
