@@ -111,6 +111,7 @@ or making cues into sound.
   (test/lost-release.mjs).
 - That each key, tool and hint leaves its scrap in sight, and that the view moves no further than that,
   and at no other time. Moving it leaves the scraps, the sound and Undo alone.
+- That at 390 by 800, with or without a touch screen, the first screen has the tape and four whole lanes.
 - Which saved places suit a scrap, at each limit of `Place.fits`.
 - That hints are explained and lead to a finished tape, the marks and the faults that they name, the
   figures on the card, the advice, the drawings, turning the pointer's moves into beats, and the keys.

@@ -22,10 +22,19 @@ h1 span { color: #f4b04f }
   .top { grid-template-columns: minmax(0, 1fr) minmax(130px, 36%) }
 }
 
-/* On a phone, the title sits beside the cassette, and everything else has the full width. */
+/* On a phone, the words sit beside the cassette, and everything else has the full width. It's all kept
+   short, to leave room for the tape and four lanes. */
 @media (max-width: 600px) {
-  .top { row-gap: 8px; font-size: 0.85rem }
+  .top {
+    grid-template-columns: minmax(0, 1fr) 30%;
+    gap: 5px 10px;
+    margin-block: -10px -6px;
+    font-size: 0.85rem;
+  }
+
+  h1 { font-size: 1.3rem }
   .intro { display: contents }
-  .intro > :global(:not(h1)) { grid-column: 1 / -1 }
-  .top > :global(.cassette) { grid-area: 1 / 2 }
+  .intro p { font-size: 0.8rem; line-height: 1.25 }
+  .intro > :global(.row) { grid-column: 1 / -1 }
+  .top > :global(.cassette) { grid-area: 1 / 2 / span 2 }
 }

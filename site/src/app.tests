@@ -1,4 +1,4 @@
-import test_tabs { css, open_blank_tab, open_tab }
+import test_tabs { BrowserTab, css, open_blank_tab, open_tab }
 import ./helpers { jingle }
 import ./scrap { Frame }
 import ./sketch
@@ -60,4 +60,39 @@ test "what's trimmed off is still drawn, as it was" {
   whole = tab.attribute(css("#scrap-3 .waveform"), "d")
   helpers.arrange(tab, 4, trim: 3)
   expect tab.attribute(css("#track-3 .offcuts .waveform"), "d") == whole
+}
+
+fn on_a_phone(has_touch_screen: Bool) -> BrowserTab {
+  tab = open_blank_tab()
+  if has_touch_screen { tab.add_touch_screen() }
+  tab.resize(390, 800)
+  tab.visit("/")
+  tab
+}
+
+// A touch screen has taller buttons.
+test "a phone's first screen has the tape and four whole lanes, and every control" {
+  tab = on_a_phone(each(false, true))
+  tab.click(each("Jingle", "Single", "Extended"))
+  fourth = tab.bounding_box(css("#track-3"))
+  expect tab.bounding_box(css("h1")).y >= 0.0
+  expect fourth.y + fourth.height <= tab.bounding_box(css(".tools")).y
+  expect tab.has_text(css(".intro p"), "Cut one clean copy from the scraps.")
+  for control in [
+    "Jingle", "Single", "Extended", "Previous song", "Next song", "How to play", "Show the notes",
+    "Play tape", "Hint",
+  ] {
+    expect tab.is_visible(control)
+  }
+}
+
+test "on a phone, the card has room for a finished tape's words and buttons, so the mat stays put" {
+  set_time_limit(120s)
+  tab = on_a_phone(each(false, true))
+  before = tab.bounding_box(css(".top")).height
+  helpers.click_times(tab, "Hint", 6)
+  helpers.arrange(tab, 2, slide: 2)
+  for _ in 0..5 { tab.press("d") }
+  expect tab.has_text(css("#card p"), "Can you do it in fewer? You had 6 hints.")
+  expect tab.is_visible("Keep a copy") and tab.bounding_box(css(".top")).height == before
 }

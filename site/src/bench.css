@@ -20,6 +20,8 @@
 .mat.crowded { --lane-height: 42px }
 
 .tape { height: 60px }
+/* This hides the ends of the splices that scroll under it. */
+.tape .margin { box-shadow: 0 -6px var(--mat), 0 6px var(--mat) }
 .tape button { width: 100%; height: 48px; padding-inline: 4px; font-weight: 700 }
 .tape button :global(svg) { fill: currentColor }
 .tape .track { display: grid; place-items: center end; cursor: pointer }
@@ -71,4 +73,11 @@
 @media (max-width: 760px) {
   .mat { --margin: 102px; --right-margin: 10px }
   .tape button { flex-direction: column; gap: 0 }
+}
+
+@media (max-width: 600px) {
+  .mat { --lane-height: 46px }
+  .ruler { margin-bottom: 6px }
+  .tape { height: 50px }
+  .marks { height: 26px }
 }

@@ -10,6 +10,7 @@
   background: var(--paper);
   box-shadow: 0 8px 18px #0009;
   color: var(--ink);
+  scroll-margin-top: 8px;
   transition: background 0.6s, box-shadow 0.6s;
 }
 
@@ -31,4 +32,22 @@ button:hover { background: var(--ink); color: var(--paper) }
   .inlay { grid-column: 1 / -1; min-height: 192px }
   p { font-size: 0.95rem }
   p b { font-size: 1.15rem }
+}
+
+/* On a phone, the figures take one line, and the buttons go beside the words. */
+@media (max-width: 600px) {
+  .inlay {
+    grid-template: auto 1fr / minmax(0, 1fr) auto;
+    gap: 4px 0;
+    min-height: 128px;
+    padding: 4px 10px 6px;
+    border-top-width: 5px;
+  }
+
+  dl { grid-column: 1 / -1; flex-wrap: wrap; column-gap: 4%; padding-bottom: 2px }
+  dl > div { display: flex; align-items: baseline; gap: 5px }
+  dt { letter-spacing: 0 }
+  dd { font-size: 1rem }
+  .finished p { font-size: 0.85rem }
+  .row { display: grid; gap: 4px; margin-left: 8px }
 }
