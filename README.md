@@ -28,7 +28,8 @@ It's written in Stet, whose pages are experimental. It has only been tried in Ch
 - **Trim** by dragging an end. Where scraps overlap, the one that starts later is heard, so a short
   scrap can patch a long one. If they start together it's the shorter, and then the lower lane.
 - **Play the tape,** and each beat is marked as you hear it. Once it's all right, it plays from
-  beginning to end, and you can keep it as a WAV file.
+  beginning to end, and you can keep it as a WAV file. The card counts the beats heard right only
+  while the tape is unfinished.
 
 Par is the number of splices in the page's own answer, which isn't always the fewest. There are 999
 songs at each of three lengths, and the browser saves your work on each. Hints are counted but cost

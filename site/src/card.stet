@@ -12,10 +12,12 @@ import ./wav
 pub view Card() {
   <section class="inlay" id="card" class.finished={session.is_finished} aria-label="Score">
     <dl>
-      <div>
-        <dt>"Heard right"</dt>
-        <dd>"{playback.marks.count(mark => mark == :right)} of {session.length}"</dd>
-      </div>
+      if not session.is_finished {
+        <div>
+          <dt>"Heard right"</dt>
+          <dd>"{playback.marks.count(mark => mark == :right)} of {session.length}"</dd>
+        </div>
+      }
       <div><dt>"Splices"</dt><dd>"{session.splices.size}"</dd></div>
       <div><dt>"Par"</dt><dd>"{session.puzzle.par()}"</dd></div>
       if session.work.best is some(best) { <div><dt>"Best"</dt><dd>"{best}"</dd></div> }

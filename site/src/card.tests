@@ -16,7 +16,7 @@ test "the finished tape plays by itself from beginning to end, and is exactly th
   expect tab.texts(css("#card p")) == ["One clean song! It took 3 splices, right on par."]
   wait(30s)
   expect Speaker.play.calls.map(call => call.args.left) == List.filled_by(32, beat => sound(beat))
-  expect tab.texts(css("dd")) == ["32 of 32", "3", "3", "3"]
+  expect tab.texts(css("dd")) == ["3", "3", "3"] and helpers.marks(tab) == "r".repeat(32)
 }
 
 test "only the beats that are right are counted" {
@@ -176,3 +176,15 @@ test "every hint shows its scrap, its sentence and the button, until the last sh
     expect tab.has_text(css("#card"), "It took 3 splices, right on par. You had 6 hints.")
   }
 }
+
+test "a finished tape has no count of beats heard right, until it's started over" {
+  tab = open_tab("/")
+  click_times(tab, "Hint", 6)
+  tab.reload()
+  expect tab.is_visible("One clean song!")
+  expect figures(tab) == ["Splices", "3", "Par", "3", "Best", "3"]
+  tab.click("Start over")
+  expect figures(tab) == ["Heard right", "0 of 32", "Splices", "0", "Par", "3", "Best", "3"]
+}
+
+fn figures(tab: BrowserTab) -> List<Text> { tab.texts(css("#card dt, #card dd")) }

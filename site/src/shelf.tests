@@ -39,7 +39,7 @@ test "starting over keeps the best score and the hints, and can be undone" {
   tab.click("Undo")
   finish(tab)
   arrange(tab, 2, slide: 2)
-  expect tab.texts(css("dd"))[1..] == ["4", "3", "3"]
+  expect tab.texts(css("dd")) == ["4", "3", "3"]
   tab.click("Start over")
   expect tab.texts(css("dd"))[1..] == ["0", "3", "3"] and span(tab, 3) == "beats 4 to 19"
   tab.click("Undo")
@@ -113,7 +113,7 @@ test "tapes that were finished in the first release are still the same finished 
   tab.click("Single")
   expect tab.is_visible("Song 2") and tab.texts(css(".cassette .title")) == ["Neon Getaway"]
   expect tab.has_text(css("#card p"), "It took 6 splices, right on par. You had 10 hints.")
-  expect tab.texts(css("dd")) == ["0 of 48", "6", "6", "6"]
+  expect tab.texts(css("dd")) == ["6", "6", "6"]
 }
 
 test "new work is saved along with the first release's, whose shelf is left for a rollback" {
