@@ -11,15 +11,6 @@ It's written in Stet, whose pages are experimental. It has only been tried in Ch
     stet prove
     stet release --scripts # writes the site to site/dist
 
-## Open questions
-
-- **Should par be the fewest splices?** It's the count in the page's own answer. No Jingle can be done
-  in fewer, but about three in four Singles and Extendeds can.
-- **Should the keyboard start the tape at any beat?** A click on the tape can. The ruler's buttons
-  start it only at a bar, which is up to three beats sooner.
-- **Should sound be made further ahead?** Each beat is made 0.2 s early, so a move is heard quickly.
-  With Chromium slowed sixfold, Compare then has gaps of up to 60 ms, though the tape has none.
-
 ## How to play
 
 - **Listen** to each scrap, and **turn around** any that run backward.
@@ -31,10 +22,15 @@ It's written in Stet, whose pages are experimental. It has only been tried in Ch
   beginning to end, and you can keep it as a WAV file. The card counts the beats heard right only
   while the tape is unfinished.
 
-Par is the number of splices in the page's own answer, which isn't always the fewest. There are 999
-songs at each of three lengths, and the browser saves your work on each. Hints are counted but cost
-nothing. **Show the notes** lets you play by eye, and **How to play** lists the keys. A held key
-repeats, unless a second press would take back the first.
+Par is the number of splices in the page's own answer. No Jingle can be done in fewer, but about three
+in four Singles and Extendeds can. There are 999 songs at each of three lengths, and the browser saves
+your work on each. Hints are counted but cost nothing. **Show the notes** lets you play by eye, and
+**How to play** lists the keys. A held key repeats, unless a second press would take back the first.
+
+A click on the tape starts it at any beat. The keyboard starts it at a bar, by the ruler's buttons.
+
+Sound is made 0.2 seconds ahead, so a move is heard quickly. On a slow machine Compare can have gaps:
+with Chromium slowed sixfold they're up to 60 ms, though the tape has none.
 
 The tools work on the selected scrap. Up and Down choose another. Tab and Shift+Tab never do, and among
 the scraps they stop only at that one.
