@@ -107,7 +107,7 @@ or making cues into sound.
 - That a drag follows only its own pointer, and is put back if its release is lost
   (test/lost-release.mjs).
 - That each key, tool and hint leaves its scrap in sight, and that the view moves no further than that,
-  and at no other time. Moving it leaves the scraps, the sound and Undo alone.
+  and not at all for a drag. Moving it leaves the scraps, the sound and Undo alone.
 - That at 390 by 800, with or without a touch screen, the first screen has the tape and four whole lanes.
 - Which saved places suit a scrap, at each limit of `Place.fits`.
 - That hints are explained and lead to a finished tape, the marks and the faults that they name, the

@@ -80,10 +80,10 @@ fn load_work() {
 
 pub fn select(lane: Int) { @selected = lane.clamp(0, @settled.size - 1) }
 
-// Scrolling during a drag would move the scrap that's held, since its lane would pass under the
-// pointer.
 pub fn select_and_show(lane: Int) {
   select(lane)
+
+  // Scrolling during a drag would pull the lane under the pointer, and so move the held scrap.
   if @held is none { viewport.show(@selected, :middle) }
 }
 
@@ -94,7 +94,8 @@ pub fn nudge(grip: Grip, beats: Int) {
 pub fn turn_around() { put_and_show(@selected, @settled[@selected].after(:reverse)) }
 
 pub fn lay_or_lift(lane: Int) {
-  put_and_show(lane, @settled[lane].after(if @settled[lane].place.is_on_tape { :lift } else { :lay }))
+  scrap = @settled[lane]
+  put_and_show(lane, scrap.after(if scrap.place.is_on_tape { :lift } else { :lay }))
 }
 
 pub fn take_hint() {
