@@ -23,9 +23,10 @@ It's written in Stet, whose pages are experimental. It has only been tried in Ch
   while the tape is unfinished.
 
 Par is the number of splices in the page's own answer. No Jingle can be done in fewer, but about three
-in four Singles and Extendeds can. There are 999 songs at each of three lengths, and the browser saves
-your work on each. Hints are counted but cost nothing. **Show the notes** lets you play by eye, and
-**How to play** lists the keys. A held key repeats, unless a second press would take back the first.
+in four Singles and Extendeds can (see The tightest cut). There are 999 songs at each of three
+lengths, and the browser saves your work on each. Hints are counted but cost nothing. **Show the notes**
+lets you play by eye, and **How to play** lists the keys. A held key repeats, unless a second press
+would take back the first.
 
 A click on the tape starts it at any beat. The keyboard starts it at a bar, by the ruler's buttons.
 
@@ -40,13 +41,35 @@ sight**: all of its kept beats show, clear of the take names and the tools.
 
 - If it's too wide for that, the end that's being trimmed shows, or else its start.
 - A tick box or a Listen button selects its scrap, and so shows it too.
-- Undo, Redo and Start over show the scrap that they change, and leave the selection alone. If Start
-  over changes several, it shows the selected one if that's among them, and otherwise the top one.
+- Undo, Redo and Start over show the scrap that they change, and leave the selection alone. If they
+  change several, they show the selected one if that's among them, and otherwise the top one.
 - Pressing or dragging a scrap doesn't move the view, and nor does Up or Down while one is held.
-- A hint shows its scrap. Its sentence and the Hint button are among the tools, which are always on
-  the screen.
+- A hint shows its scrap, or on a finished tape its stretch. Its sentence and the Hint button are among
+  the tools, which are always on the screen.
 - A move or a hint that finishes the tape shows the card instead, and plays the tape. Undo and Redo
   do neither.
+
+### The tightest cut
+
+**Fewest** is the least number of splices in any finished tape that can be made from a song's scraps.
+It's secret until the song has a Best, and then the card shows it. A finished tape says whether it can
+be done in fewer, and a song whose Best is down to Fewest has a star beside its number.
+
+Hints go on while the tape is finished in more than Fewest. A **recut** of a stretch of beats gives a
+finished tape with fewer splices, in which every beat outside the stretch still comes from the same beat
+of the same scrap. A hint finds the shortest stretch of your own tape that has one, and the earliest of
+those that tie.
+
+- If that stretch isn't marked, the hint marks it, in place of any other, and moves nothing.
+- If it's marked, the hint recuts it, as one step for Undo. That saves as many splices as the stretch
+  allows, and changes as few scraps as it can. A scrap that has to change is trimmed to run from the
+  first beat at which it's heard to the last, or is just lifted if it isn't heard.
+- Each counts as a hint, and moves the view just enough to show the stretch, or its start if it's too
+  wide. Neither changes the selection, nor starts or stops the sound. Like any hint, each lets go of a
+  scrap that's being dragged.
+- The mark goes when the tape is finished in fewer splices than it had when marked, even by Undo, Redo
+  or another tab. So if you've added splices since, it can outlast its own recut. It also goes on Start
+  over, opening another song, or a reload. Undo doesn't bring it back.
 
 ## The rules that it keeps
 
