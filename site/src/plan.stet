@@ -1,0 +1,74 @@
+// Searches for what to play at each beat of a tape, so that it has few splices. It's told which
+// pieces would do at each beat, and knows nothing about the sound.
+
+// The scrap in this lane, running forward, and lined up so that untrimmed it would begin at `left`.
+pub data Piece { lane: Int, left: Int }
+
+// The beats from one splice to the next. A plan is a list of these, which covers the tape in order.
+pub data Passage { piece: Piece, start: Int, end: Int }
+
+// For each beat, `passages` has those that could start there, each going on for as long as it can.
+// It takes at least `floors[at]` of them to get from a beat to the end of the tape.
+type Search { passages: List<List<Passage>>, floors: List<Int> }
+
+// Gives the plans with the fewest splices. Each of their splices comes as late as it can.
+pub fn tightest_plans(choices: [List<Piece>]) -> List<List<Passage>> {
+  search = Search(choices)
+  for count in 0..=choices.size {
+    found = search.finish([], 0, count)
+    if not found.is_empty() { return found }
+  }
+
+  panic("some plan finishes the tape")
+}
+
+fn Search.new(choices: [List<Piece>]) -> Search {
+  passages = List.filled_by(choices.size, start => {
+    choices[start].map(piece => Passage { piece, start, end: reach(choices, piece, start) })
+  })
+
+  // This lets a scrap be in several places at once, so a real plan may need more.
+  var floors = List.filled(choices.size + 1, 0)
+  for at in reverse 0..choices.size {
+    floors[at] = 1 + (passages[at].map(passage => floors[passage.end]).min() else 0)
+  }
+
+  Search { passages, floors }
+}
+
+fn reach(choices: [List<Piece>], piece: Piece, start: Int) -> Int {
+  for at in start + 1..choices.size {
+    if not choices[at].has(piece) { return at }
+  }
+
+  choices.size
+}
+
+// Gives the ways to carry on from `so_far`, which ends at `at`, in `most` more passages or fewer.
+// Stopping a passage early never saves a splice, so that isn't tried.
+fn Search.finish(self, so_far: [Passage], at: Int, most: Int) -> List<List<Passage>> {
+  if @floors[at] > most { return [] }
+  if at == @passages.size { return [so_far] }
+
+  var found = List<List<Passage>>()
+  for passage in @passages[at] {
+    if not can_follow(so_far, passage.piece) { continue }
+    found += @finish(so_far + [passage], passage.end, most - 1)
+  }
+
+  found
+}
+
+// A scrap lies in only one place. It can be heard again after others that patch it, but those then
+// lie on top of it, and so can't come back.
+fn can_follow(so_far: [Passage], piece: Piece) -> Bool {
+  last = so_far.find_last_where(passage => passage.piece.lane == piece.lane) else return true
+  if so_far[last].piece != piece { return false }
+  for later in last + 1..so_far.size {
+    for earlier in 0..last {
+      if so_far[earlier].piece == so_far[later].piece { return false }
+    }
+  }
+
+  true
+}
