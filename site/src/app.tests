@@ -1,6 +1,10 @@
+import json
 import test_tabs { BrowserTab, css, open_blank_tab, open_tab }
-import ./helpers { jingle }
+import ./fewest
+import ./helpers { figures, has_star, jingle }
+import ./puzzle
 import ./scrap { Frame }
+import ./shelf { Shelf, Work }
 import ./sketch
 
 with test_tabs
@@ -70,13 +74,18 @@ fn on_a_phone(has_touch_screen: Bool) -> BrowserTab {
   tab
 }
 
+// Everything shows, from `top` down to the fourth lane.
+fn expect_four_lanes(tab: BrowserTab, top: Str) {
+  fourth = tab.bounding_box(css("#track-3"))
+  expect tab.bounding_box(top).y >= 0.0
+  expect fourth.y + fourth.height <= tab.bounding_box(css(".tools")).y
+}
+
 // A touch screen has taller buttons.
 test "a phone's first screen has the tape and four whole lanes, and every control" {
   tab = on_a_phone(each(false, true))
   tab.click(each("Jingle", "Single", "Extended"))
-  fourth = tab.bounding_box(css("#track-3"))
-  expect tab.bounding_box(css("h1")).y >= 0.0
-  expect fourth.y + fourth.height <= tab.bounding_box(css(".tools")).y
+  expect_four_lanes(tab, css("h1"))
   expect tab.has_text(css(".intro p"), "Cut one clean copy from the scraps.")
   for control in [
     "Jingle", "Single", "Extended", "Previous song", "Next song", "How to play", "Show the notes",
@@ -86,6 +95,36 @@ test "a phone's first screen has the tape and four whole lanes, and every contro
   }
 }
 
+test "Fewest and the star outlast Start over and a reload, and leave a phone its four lanes" {
+  set_time_limit(120s)
+  tab = on_a_phone(each(false, true))
+  expect not tab.has_text(css("#card"), "Fewest") and not has_star(tab)
+  helpers.click_times(tab, "Hint", 6)
+  expect figures(tab) == ["Splices", "3", "Par", "3", "Best", "3", "Fewest", "3"]
+  expect helpers.verdict(tab)
+    == "It took 3 splices, right on par. It can't be done in fewer. You had 6 hints."
+  expect has_star(tab) and not tab.is_visible("Hint")
+  tab.click("Start over")
+  tab.reload()
+  expect figures(tab)[6..] == ["Best", "3", "Fewest", "3"] and has_star(tab)
+
+  // Start over scrolled a little to show its scrap, and the browser keeps that through a reload.
+  expect_four_lanes(tab, css(".star"))
+}
+
+test "a phone keeps its four lanes with the longest number, a star and the card's longest words" {
+  dealt = puzzle.deal(:extended, 999)
+  places = fewest.tightest_tape(dealt.song, dealt.scraps).map(scrap => scrap.place)
+  var saved = Shelf { level: :extended }
+  saved.numbers[:extended] = 999
+  saved.works[(:extended, 999)] = Work { places, hints_used: 100, best: 8 }
+  tab = on_a_phone(each(false, true))
+  tab.store(:local, "shelf", json.encode(saved))
+  tab.reload()
+  expect has_star(tab) and helpers.verdict(tab).starts_with("It took just 8 splices")
+  expect_four_lanes(tab, css("h1"))
+}
+
 test "on a phone, the card has room for a finished tape's words and buttons, so the mat stays put" {
   set_time_limit(120s)
   tab = on_a_phone(each(false, true))
@@ -93,6 +132,6 @@ test "on a phone, the card has room for a finished tape's words and buttons, so 
   helpers.click_times(tab, "Hint", 6)
   helpers.arrange(tab, 2, slide: 2)
   for _ in 0..5 { tab.press("d") }
-  expect tab.has_text(css("#card p"), "Can you do it in fewer? You had 6 hints.")
+  expect tab.has_text(css("#card p"), "2 over par. It can be done in 3. You had 6 hints.")
   expect tab.is_visible("Keep a copy") and tab.bounding_box(css(".top")).height == before
 }

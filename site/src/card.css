@@ -28,6 +28,12 @@ p b { display: block; font-size: 1.5rem }
 button { border: 1px solid var(--ink); background: none; color: var(--ink) }
 button:hover { background: var(--ink); color: var(--paper) }
 
+/* Where the card is narrow, this lets all five figures share a line. */
+@media (max-width: 600px), (960px < width < 1200px) {
+  dl { flex-wrap: wrap; column-gap: 3% }
+  dt { letter-spacing: 0; text-transform: none }
+}
+
 @media (max-width: 960px) {
   .inlay { grid-column: 1 / -1; min-height: 192px }
   p { font-size: 0.95rem }
@@ -44,9 +50,8 @@ button:hover { background: var(--ink); color: var(--paper) }
     border-top-width: 5px;
   }
 
-  dl { grid-column: 1 / -1; flex-wrap: wrap; column-gap: 4%; padding-bottom: 2px }
-  dl > div { display: flex; align-items: baseline; gap: 5px }
-  dt { letter-spacing: 0 }
+  dl { grid-column: 1 / -1; padding-bottom: 2px }
+  dl > div { display: flex; align-items: baseline; gap: 3px }
   dd { font-size: 1rem }
   .finished p { font-size: 0.85rem }
   .row { display: grid; gap: 4px; margin-left: 8px }

@@ -20,12 +20,20 @@ pub view Card() {
       }
       <div><dt>"Splices"</dt><dd>"{session.splices.size}"</dd></div>
       <div><dt>"Par"</dt><dd>"{session.puzzle.par()}"</dd></div>
-      if session.work.best is some(best) { <div><dt>"Best"</dt><dd>"{best}"</dd></div> }
+      if session.work.best is some(best) {
+        <div><dt>"Best"</dt><dd>"{best}"</dd></div>
+        <div><dt>"Fewest"</dt><dd>"{session.fewest}"</dd></div>
+      }
     </dl>
     <p role="status">
       if session.score is some(splices) {
         <b>"One clean song!"</b>
         " {praise(splices, session.puzzle.par())}"
+        if splices > session.fewest {
+          " It can be done in {session.fewest}."
+        } else {
+          " It can't be done in fewer."
+        }
         if session.work.hints_used > 0 {
           " You had {session.work.hints_used.with_noun("hint", "hints")}."
         }
@@ -53,7 +61,7 @@ fn praise(splices: Int, par: Int) -> Text {
   }
 
   if splices == par { return "It took {count}, right on par." }
-  "It took {count}, which is {splices - par} over par. Can you do it in fewer?"
+  "It took {count}, which is {splices - par} over par."
 }
 
 expect praise(1, 3) == "It took just 1 splice, which is 2 under par."

@@ -1,7 +1,7 @@
 import test_tabs { BrowserTab, css, open_tab, role, wait }
 import ./helpers {
-  FakeSpeaker, arrange, click_times, finish, is_in_sight, jingle, open_at_size, sound, span,
-  view_of,
+  FakeSpeaker, arrange, click_times, figures, finish, has_star, verdict, is_in_sight, jingle,
+  open_at_size, sound, span, view_of,
 }
 import ./keys { Shortcut }
 import ./speaker { Speaker }
@@ -13,10 +13,11 @@ test "the finished tape plays by itself from beginning to end, and is exactly th
   tab = open_tab("/")
   expect tab.texts(css("dd")) == ["0 of 32", "0", "3"] and not tab.is_visible("Keep a copy")
   finish(tab)
-  expect tab.texts(css("#card p")) == ["One clean song! It took 3 splices, right on par."]
+  expect tab.texts(css("#card p"))
+    == ["One clean song! It took 3 splices, right on par. It can't be done in fewer."]
   wait(30s)
   expect Speaker.play.calls.map(call => call.args.left) == List.filled_by(32, beat => sound(beat))
-  expect tab.texts(css("dd")) == ["3", "3", "3"] and helpers.marks(tab) == "r".repeat(32)
+  expect tab.texts(css("dd")) == ["3", "3", "3", "3"] and helpers.marks(tab) == "r".repeat(32)
 }
 
 test "only the beats that are right are counted" {
@@ -74,7 +75,7 @@ test "hints line a scrap up and then cut it, and are counted even if they're und
   tab.click("Undo")
   expect not tab.has_text(css(".hint"), "cut like this")
   click_times(tab, "Hint", 5)
-  expect tab.has_text(css("#card p"), "right on par. You had 7 hints.")
+  expect tab.has_text(css("#card p"), "right on par. It can't be done in fewer. You had 7 hints.")
 }
 
 test "a hint is explained while the tape plays, and gives way to advice at the next listen" {
@@ -169,11 +170,17 @@ test "every hint shows its scrap, its sentence and the button, until the last sh
   if each(true, false) {
     tab = open_at_size("Extended", width, 800)
     expect follow_hints(tab, 14)[8] == "Take 5b at beats 37 to 57"
-    expect tab.has_text(css("#card"), "It took 9 splices, right on par. You had 14 hints.")
+    expect tab.has_text(
+      css("#card"),
+      "It took 9 splices, right on par. It can be done in 6. You had 14 hints.",
+    )
   } else {
     tab = open_at_size("Jingle", width, 800)
     expect follow_hints(tab, 6)[0] == "Take 4 at beats 4 to 18"
-    expect tab.has_text(css("#card"), "It took 3 splices, right on par. You had 6 hints.")
+    expect tab.has_text(
+      css("#card"),
+      "It took 3 splices, right on par. It can't be done in fewer. You had 6 hints.",
+    )
   }
 }
 
@@ -182,9 +189,41 @@ test "a finished tape has no count of beats heard right, until it's started over
   click_times(tab, "Hint", 6)
   tab.reload()
   expect tab.is_visible("One clean song!")
-  expect figures(tab) == ["Splices", "3", "Par", "3", "Best", "3"]
+  expect figures(tab) == ["Splices", "3", "Par", "3", "Best", "3", "Fewest", "3"]
   tab.click("Start over")
-  expect figures(tab) == ["Heard right", "0 of 32", "Splices", "0", "Par", "3", "Best", "3"]
+  expect figures(tab)
+    == ["Heard right", "0 of 32", "Splices", "0", "Par", "3", "Best", "3", "Fewest", "3"]
 }
 
-fn figures(tab: BrowserTab) -> List<Text> { tab.texts(css("#card dt, #card dd")) }
+test "Fewest is secret until a song has a Best, and there's a star only once Best is down to it" {
+  set_time_limit(120s)
+  tab = open_at_size("Single", 1280, 800)
+  click_times(tab, "Hint", 9)
+  expect not tab.has_text(css("#card"), "Fewest") and not has_star(tab)
+  tab.click("Hint")
+  expect figures(tab) == ["Splices", "6", "Par", "6", "Best", "6", "Fewest", "5"]
+  expect verdict(tab) == "It took 6 splices, right on par. It can be done in 5. You had 10 hints."
+  expect not has_star(tab)
+
+  tab.click("Jingle")
+  expect figures(tab) == ["Heard right", "0 of 32", "Splices", "0", "Par", "3"]
+  click_times(tab, "Hint", 6)
+  expect has_star(tab)
+  tab.click("Next song")
+  expect not tab.has_text(css("#card"), "Fewest") and not has_star(tab)
+}
+
+test "the card's five figures share one line, however wide the window is" {
+  set_time_limit(120s)
+  tab = open_tab("/")
+  tab.store(:local, "shelf", `{"level": "extended", "works": [[["extended", 1], {"best": 12}]]}`)
+  tab.reload()
+  tab.click("Play tape")
+  wait(6s)
+  expect tab.texts(css("dd")) == ["11 of 64", "0", "9", "12", "6"]
+  for width in [390, 600, 601, 960, 961, 1199, 1200] {
+    tab.resize(width, 800)
+    boxes = tab.bounding_boxes(css("#card dl > div"))
+    expect boxes[4].y == boxes[0].y and not tab.overflows_horizontally(css("#card dl"))
+  }
+}

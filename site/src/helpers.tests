@@ -9,7 +9,7 @@
 //   5     19..32      20, 21         17, backward
 //
 // Its choruses start at beats 4 and 20, and are alike for six beats.
-import test_tabs { BrowserTab, css, open_tab }
+import test_tabs { BrowserTab, css, open_tab, role }
 import ./puzzle { deal }
 import ./scrap { Frame }
 import ./speaker { Speaker }
@@ -58,6 +58,15 @@ pub fn scrap(take_number: Int) -> Text { css("#scrap-{take_number - 1}") }
 pub fn span(tab: BrowserTab, take_number: Int) -> Text {
   tab.attribute(scrap(take_number), "aria-valuetext") else panic("a scrap says where it is")
 }
+
+pub fn figures(tab: BrowserTab) -> List<Text> { tab.texts(css("#card dt, #card dd")) }
+
+// What the card says of a finished tape.
+pub fn verdict(tab: BrowserTab) -> Text {
+  tab.texts(css("#card p"))[0].strip_prefix("One clean song! ") else panic("the tape isn't finished")
+}
+
+pub fn has_star(tab: BrowserTab) -> Bool { tab.is_visible(role(:img, "Tightest cut")) }
 
 pub fn click_times(tab: BrowserTab, target: Str, times: Int) {
   for _ in 0..times { tab.click(target) }

@@ -34,7 +34,12 @@ pub view Picker() {
       >
         <Icon name={icons.skip_back}/>
       </button>
-      <span>"Song {session.number}"</span>
+      <div class="number">
+        <span>"Song {session.number}"</span>
+        if session.has_star {
+          <span class="star" role="img" aria-label="Tightest cut"><Icon name={icons.star}/></span>
+        }
+      </div>
       <button
         class="ghost icon"
         aria-label="Next song"

@@ -1,6 +1,7 @@
 // The puzzle that's on the bench, and how the player has arranged it.
 import storage
 import extra/undo { History }
+import ./fewest { fewest_splices }
 import ./hint { Hint, next_hint }
 import ./hold { Grip, Hold, pulled }
 import ./level { Level }
@@ -25,6 +26,8 @@ pub live puzzle = deal(@level, @number)
 pub live song = @puzzle.song
 pub live length = @song.beats.size
 pub live names = tape.names(@puzzle.scraps)
+pub live fewest = fewest_splices(@song, @puzzle.scraps)
+pub live has_star = @work.best is some(best) and best <= @fewest
 
 // A drag changes `settled` only when it's let go, so one that's interrupted leaves nothing behind.
 var settled = @work.restore(@puzzle.scraps)

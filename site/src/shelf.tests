@@ -39,9 +39,9 @@ test "starting over keeps the best score and the hints, and can be undone" {
   tab.click("Undo")
   finish(tab)
   arrange(tab, 2, slide: 2)
-  expect tab.texts(css("dd")) == ["4", "3", "3"]
+  expect tab.texts(css("dd")) == ["4", "3", "3", "3"]
   tab.click("Start over")
-  expect tab.texts(css("dd"))[1..] == ["0", "3", "3"] and span(tab, 3) == "beats 4 to 19"
+  expect tab.texts(css("dd"))[1..] == ["0", "3", "3", "3"] and span(tab, 3) == "beats 4 to 19"
   tab.click("Undo")
   tab.reload()
   expect tab.has_text(css("#card p"), "You had 1 hint.") and tab.is_visible("Play tape")
@@ -109,11 +109,29 @@ test "tapes that were finished in the first release are still the same finished 
   tab.store(:local, "shelf", first_release_shelf.utf8())
   tab.visit("/")
   expect tab.is_visible("Song 3") and tab.texts(css(".cassette .title")) == ["Last Bus Heart"]
-  expect tab.has_text(css("#card p"), "It took 9 splices, right on par. You had 14 hints.")
+  expect tab.has_text(
+    css("#card p"),
+    "It took 9 splices, right on par. It can be done in 7. You had 14 hints.",
+  )
   tab.click("Single")
   expect tab.is_visible("Song 2") and tab.texts(css(".cassette .title")) == ["Neon Getaway"]
-  expect tab.has_text(css("#card p"), "It took 6 splices, right on par. You had 10 hints.")
-  expect tab.texts(css("dd")) == ["6", "6", "6"]
+  expect tab.has_text(
+    css("#card p"),
+    "It took 6 splices, right on par. It can be done in 5. You had 10 hints.",
+  )
+  expect tab.texts(css("dd")) == ["6", "6", "6", "5"]
+}
+
+test "a song that was finished at Fewest before there were stars has one" {
+  answer = puzzle.deal(:single, 4).answer
+  var saved = Shelf { level: :single }
+  saved.numbers[:single] = 4
+  saved.works[(:single, 4)] = Work { places: answer.map(it => it.place), best: 6 }
+  tab = open_tab("/")
+  tab.store(each(TabStorageArea.local, TabStorageArea.unsent), "shelf", json.encode(saved))
+  tab.reload()
+  expect helpers.figures(tab) == ["Splices", "6", "Par", "6", "Best", "6", "Fewest", "6"]
+  expect helpers.has_star(tab) and not tab.is_visible("Hint")
 }
 
 test "new work is saved along with the first release's, whose shelf is left for a rollback" {
