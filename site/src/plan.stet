@@ -11,6 +11,10 @@ pub data Passage { piece: Piece, start: Int, end: Int }
 // It takes at least `floors[at]` of them to get from a beat to the end of the tape.
 type Search { passages: List<List<Passage>>, floors: List<Int> }
 
+pub fn has_plan(choices: [List<Piece>], most_splices: Int) -> Bool {
+  not Search(choices).finish([], 0, most_splices + 1, stops_at_first: true).is_empty()
+}
+
 // Gives the plans with the fewest splices. Each of their splices comes as late as it can.
 pub fn tightest_plans(choices: [List<Piece>]) -> List<List<Passage>> {
   search = Search(choices)
@@ -46,14 +50,15 @@ fn reach(choices: [List<Piece>], piece: Piece, start: Int) -> Int {
 
 // Gives the ways to carry on from `so_far`, which ends at `at`, in `most` more passages or fewer.
 // Stopping a passage early never saves a splice, so that isn't tried.
-fn Search.finish(self, so_far: [Passage], at: Int, most: Int) -> List<List<Passage>> {
+fn Search.finish(self, so_far: [Passage], at: Int, most: Int, stops_at_first: Bool = false) -> List<List<Passage>> {
   if @floors[at] > most { return [] }
   if at == @passages.size { return [so_far] }
 
   var found = List<List<Passage>>()
   for passage in @passages[at] {
     if not can_follow(so_far, passage.piece) { continue }
-    found += @finish(so_far + [passage], passage.end, most - 1)
+    found += @finish(so_far + [passage], passage.end, most - 1, stops_at_first: stops_at_first)
+    if stops_at_first and not found.is_empty() { break }
   }
 
   found

@@ -46,3 +46,28 @@ fn every_way_to_lay(recording: Recording) -> List<Scrap> {
 }
 
 pub fn splices_in(scraps: [Scrap]) -> Int { tape.splices(scraps, scraps[0].tape_length).size }
+
+// The beats at which two tapes don't play the same beat of the same scrap.
+pub fn beats_changed(before: [Scrap], after: [Scrap]) -> List<Int> {
+  List.filled_by(before[0].tape_length, at => at).filter(at => {
+    tape.lane_at(before, at) != tape.lane_at(after, at)
+      or tape.frame_at(before, at) != tape.frame_at(after, at)
+  })
+}
+
+// Every recut of the beats from `start` up to `end`.
+pub fn SmallSong.recuts(self, scraps: [Scrap], start: Int, end: Int) -> List<List<Scrap>> {
+  @tapes.filter(other => {
+    splices_in(other) < splices_in(scraps) and beats_changed(scraps, other).all(at => start <= at < end)
+  })
+}
+
+pub fn SmallSong.stretch_to_recut(self, scraps: [Scrap]) -> (Int, Int)? {
+  for size in 1..=length {
+    for start in 0..=length - size {
+      if not @recuts(scraps, start, start + size).is_empty() { return (start, start + size) }
+    }
+  }
+
+  none
+}
