@@ -63,7 +63,8 @@ pub fn figures(tab: BrowserTab) -> List<Text> { tab.texts(css("#card dt, #card d
 
 // What the card says of a finished tape.
 pub fn verdict(tab: BrowserTab) -> Text {
-  tab.texts(css("#card p"))[0].strip_prefix("One clean song! ") else panic("the tape isn't finished")
+  tab.texts(css("#card p"))[0].strip_prefix("One clean song! ")
+    else panic("the tape isn't finished")
 }
 
 pub fn has_star(tab: BrowserTab) -> Bool { tab.is_visible(role(:img, "Tightest cut")) }

@@ -50,7 +50,13 @@ fn reach(choices: [List<Piece>], piece: Piece, start: Int) -> Int {
 
 // Gives the ways to carry on from `so_far`, which ends at `at`, in `most` more passages or fewer.
 // Stopping a passage early never saves a splice, so that isn't tried.
-fn Search.finish(self, so_far: [Passage], at: Int, most: Int, stops_at_first: Bool = false) -> List<List<Passage>> {
+fn Search.finish(
+  self,
+  so_far: [Passage],
+  at: Int,
+  most: Int,
+  stops_at_first: Bool = false,
+) -> List<List<Passage>> {
   if @floors[at] > most { return [] }
   if at == @passages.size { return [so_far] }
 

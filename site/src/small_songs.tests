@@ -7,7 +7,8 @@ import ./tape
 
 const length = 6
 
-// `tapes` has every arrangement that finishes the song, with no scrap backward. There may be none.
+// `tapes` has every arrangement that finishes the song, and there may be none. A backward scrap can
+// only lie hidden, so just one backward place is tried for each.
 pub data SmallSong { song: Song, tapes: List<List<Scrap>> }
 
 // With so few pitches, most scraps fit in several places.
@@ -24,7 +25,8 @@ pub fn small_song(edit rng: Rng) -> SmallSong {
     var chatter = List<Bool>()
     for _ in 0..size { chatter.push(rng.chance(0.2)) }
     recording = Recording { take_number: 1, first: rng.between(0, length - size), chatter }
-    ways = every_way_to_lay(recording)
+    var ways = every_way_to_lay(recording)
+    ways.push(ways[rng.below(ways.size)].after(:reverse))
     tapes = tapes.flat_map(others => ways.map(scrap => others + [scrap]))
   }
 
@@ -58,7 +60,8 @@ pub fn beats_changed(before: [Scrap], after: [Scrap]) -> List<Int> {
 // Every recut of the beats from `start` up to `end`.
 pub fn SmallSong.recuts(self, scraps: [Scrap], start: Int, end: Int) -> List<List<Scrap>> {
   @tapes.filter(other => {
-    splices_in(other) < splices_in(scraps) and beats_changed(scraps, other).all(at => start <= at < end)
+    splices_in(other) < splices_in(scraps)
+      and beats_changed(scraps, other).all(at => start <= at < end)
   })
 }
 
@@ -70,4 +73,8 @@ pub fn SmallSong.stretch_to_recut(self, scraps: [Scrap]) -> (Int, Int)? {
   }
 
   none
+}
+
+pub fn lanes_changed(before: [Scrap], after: [Scrap]) -> List<Int> {
+  List.filled_by(before.size, lane => lane).filter(lane => before[lane] != after[lane])
 }
