@@ -20,8 +20,8 @@
 .mat.crowded { --lane-height: 42px }
 
 .tape { height: 60px }
-/* This hides the ends of the splices that scroll under it. */
-.tape .margin { box-shadow: 0 -6px var(--mat), 0 6px var(--mat) }
+/* This hides the ends of the splices and the mark that scroll under it. */
+.tape .margin { box-shadow: 0 -8px var(--mat), 0 6px var(--mat) }
 .tape button { width: 100%; height: 48px; padding-inline: 4px; font-weight: 700 }
 .tape button :global(svg) { fill: currentColor }
 .tape .track { display: grid; place-items: center end; cursor: pointer }
@@ -38,6 +38,30 @@
   background: linear-gradient(90deg, #fff9 6px, var(--ink) 6px 7px, #fff9 7px);
   box-shadow: 0 1px 3px #0007;
   transform: translateX(-50%) skewX(-6deg);
+}
+
+/* A frame around the marked stretch. It lies under the splices, and stands out beyond their ends so
+   that it shows even on a single beat between two of them. */
+.stretch {
+  position: absolute;
+  inset-block: -10px -8px;
+  border: solid;
+  border-width: 7px 3px;
+  border-image: repeating-linear-gradient(-45deg, #fff 0 4px, #000 4px 7px) 7 3;
+  pointer-events: none;
+}
+
+.stretch :global(svg) {
+  position: absolute;
+  bottom: calc(100% + 2px);
+  left: min(50%, 6px);
+  width: 18px;
+  height: 18px;
+  padding: 2px;
+  border-radius: 4px;
+  background: #fff;
+  color: #000;
+  translate: -50%;
 }
 
 .ruler { margin-bottom: 8px }

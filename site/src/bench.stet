@@ -60,6 +60,17 @@ view Tape() {
     <div class="track" role="presentation" on.click={play_from(event)}>
       <span class="blank">"Your tape"</span>
       <Strip frames={session.frames}/>
+      if session.marked?.stretch is some(stretch) {
+        <div
+          class="stretch"
+          role="img"
+          aria-label="{stretch.name()}: marked for a recut"
+          style.left="{percent(stretch.start)}%"
+          style.width="{percent(stretch.length())}%"
+        >
+          <Icon name={icons.scissors}/>
+        </div>
+      }
       for at in session.splices { <div class="splice" style.left="{percent(at)}%"></div> }
     </div>
   </div>

@@ -31,6 +31,7 @@ button:hover { background: var(--ink); color: var(--paper) }
 /* Where the card is narrow, this lets all five figures share a line. */
 @media (max-width: 600px), (960px < width < 1200px) {
   dl { flex-wrap: wrap; column-gap: 3% }
+  dl > div { flex: auto }
   dt { letter-spacing: 0; text-transform: none }
 }
 

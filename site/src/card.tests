@@ -1,7 +1,7 @@
 import test_tabs { BrowserTab, css, open_tab, role, wait }
 import ./helpers {
-  FakeSpeaker, arrange, click_times, figures, finish, has_star, verdict, is_in_sight, jingle,
-  open_at_size, sound, span, view_of,
+  FakeSpeaker, arrange, click_times, figures, finish, has_star, is_in_sight, jingle, open_at_size,
+  shows_on_screen, sound, span, verdict,
 }
 import ./keys { Shortcut }
 import ./speaker { Speaker }
@@ -130,15 +130,6 @@ test "the tape starts by itself only on a move that finishes it" {
   expect not tab.is_visible("One clean song!") and tab.is_visible("Play tape")
   tab.click("Slide right")
   expect tab.is_visible("One clean song!") and tab.is_visible("Stop")
-}
-
-// Whether something is wholly in the window, which is 800 high, with nothing over its middle.
-fn shows_on_screen(tab: BrowserTab, target: Str) -> Bool {
-  box = tab.bounding_box(target)
-  if box.y < 0.0 or box.y + box.height > 800.0 { return false }
-  before = view_of(tab)
-  tab.point_at(target, box.width / 2.0, box.height / 2.0)
-  view_of(tab) == before
 }
 
 test "a hint's scrap is on the same screen as its sentence and the Hint button" {

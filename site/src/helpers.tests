@@ -126,3 +126,12 @@ pub fn view_of(tab: BrowserTab) -> (F64, F64) {
   mat = tab.bounding_box(css(".mat"))
   (mat.x, mat.y)
 }
+
+// Whether something is wholly in the window, which is 800 high, with nothing over its middle.
+pub fn shows_on_screen(tab: BrowserTab, target: Str) -> Bool {
+  box = tab.bounding_box(target)
+  if box.y < 0.0 or box.y + box.height > 800.0 { return false }
+  before = view_of(tab)
+  tab.point_at(target, box.width / 2.0, box.height / 2.0)
+  view_of(tab) == before
+}

@@ -11,6 +11,11 @@ pub data Stretch { start: Int, end: Int } where 0 <= start < end
 
 pub fn Stretch.length(self) -> Int { @end - @start }
 
+// People count beats from 1.
+pub fn Stretch.name(self) -> Text {
+  if @length() == 1 { "Beat {@end}" } else { "Beats {@start + 1} to {@end}" }
+}
+
 fn Stretch.has(self, at: Int) -> Bool { @start <= at < @end }
 
 // Gives the shortest stretch that has a recut, and the earliest of those that tie.

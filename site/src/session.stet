@@ -2,10 +2,11 @@
 import storage
 import extra/undo { History }
 import ./fewest { fewest_splices }
-import ./hint { Hint, next_hint }
+import ./hint { next_hint }
 import ./hold { Grip, Hold, pulled }
 import ./level { Level }
 import ./puzzle { deal }
+import ./recut { Stretch, recut, stretch_to_recut }
 import ./scrap { Place, Scrap }
 import ./shelf { Shelf, SongNumber, Work }
 import ./tape
@@ -45,7 +46,13 @@ pub live clean_tape = tape.as_clean(@song, @settled)
 pub var times_finished = 0
 
 // A hint is explained until the player next moves or plays something.
-pub var fresh_hint: Hint? = none
+pub var fresh_hint: Text? = none
+pub live has_hint = @score != @fewest
+
+// The stretch that a hint has pointed out, and how many splices the tape had then.
+pub data Marked { stretch: Stretch, splices: Int }
+
+pub var marked: Marked? = none
 
 fn with_drag(take arranged: List<Scrap>, drag: Hold?) -> List<Scrap> {
   if drag is some(it) {
@@ -63,6 +70,7 @@ fn open(new_level: Level, new_number: SongNumber) {
   @level = new_level
   @number = new_number
   @selected = 0
+  @marked = none
   @saved.change(it => {
     it.level = new_level
     it.numbers[new_level] = new_number
@@ -79,6 +87,7 @@ fn load_work() {
   @history.clear()
   @held = none
   @fresh_hint = none
+  unmark_if_beaten()
 }
 
 pub fn select(lane: Int) { @selected = lane.clamp(0, @settled.size - 1) }
@@ -102,11 +111,44 @@ pub fn lay_or_lift(lane: Int) {
 }
 
 pub fn take_hint() {
+  if @score is some(splices) { tighten(splices) } else { mend() }
+}
+
+fn mend() {
   given = next_hint(@puzzle, @settled) else return
+  count_hint()
+  put_and_show(given.lane, Scrap { ..@settled[given.lane], place: given.place })
+  @fresh_hint = "Take {@names[given.lane]} {given.remedy.words}."
+}
+
+// A stretch's first hint only marks it, and leaves the player to cut it.
+fn tighten(splices: Int) {
+  stretch = stretch_to_recut(@song, @settled) else return
+  count_hint()
+  if @marked?.stretch == stretch {
+    tighter = recut(@song, @settled, stretch)
+    saving = (splices - tape.splices(tighter, @length).size).with_noun("splice", "splices")
+    @history.change(edit @settled, it => it = tighter)
+    after_change()
+    verb = if stretch.length() == 1 { "is" } else { "are" }
+    @fresh_hint = "{stretch.name()} {verb} recut, saving {saving}."
+  } else {
+    // Scrolling would move a scrap that's held.
+    cancel_drag()
+    @marked = Marked { stretch, splices }
+    @fresh_hint = "{stretch.name()} can be cut with fewer splices."
+  }
+
+  viewport.show_stretch(stretch, @length)
+}
+
+fn count_hint() {
   key = (@level, @number)
   @saved.change(it => it.works.get_or_insert(key, Work {}).hints_used += 1)
-  put_and_show(given.lane, Scrap { ..@settled[given.lane], place: given.place })
-  @fresh_hint = given
+}
+
+fn unmark_if_beaten() {
+  if @marked is some(mark) and @score is some(splices) and splices < mark.splices { @marked = none }
 }
 
 pub fn dismiss_hint() { @fresh_hint = none }
@@ -130,6 +172,7 @@ pub fn start_over() {
   before = @settled
   dealt = @puzzle.scraps
   @history.change(edit @settled, it => it = dealt)
+  @marked = none
   after_change()
   show_change_from(before)
 }
@@ -161,6 +204,7 @@ fn after_change() {
   @held = none
   places = @settled.map(scrap => scrap.place)
   if places != @work.places { @fresh_hint = none }
+  unmark_if_beaten()
   key = (@level, @number)
   finished_in = @score
   @saved.change(it => it.works.get_or_insert(key, Work {}).record(places, finished_in))

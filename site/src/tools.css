@@ -41,7 +41,7 @@ button[aria-pressed="true"] { background: var(--take); color: var(--ink) }
   border-radius: 6px;
   background: var(--paper);
   color: #22357f;
-  font: italic 1rem/var(--hint-height) var(--font-hand);
+  font: italic min(1rem, 4vw)/var(--hint-height) var(--font-hand);
 }
 
 @media (max-width: 760px) {

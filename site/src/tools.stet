@@ -14,7 +14,7 @@ pub view Tools() {
     aria-label="Tools"
   >
     <p class="hint" role="status">
-      if session.fresh_hint is some(hint) { "Take {session.names[hint.lane]} {hint.remedy.words}." }
+      if session.fresh_hint is some(sentence) { {sentence} }
     </p>
     <p class="chosen">
       <b>"Take {session.names[session.selected]}"</b>
@@ -34,7 +34,7 @@ pub view Tools() {
     <Stepper label="Trim start" grip={:start}/>
     <Stepper label="Trim end" grip={:end}/>
     <div class="history">
-      if not session.is_finished {
+      if session.has_hint {
         <button class="ask" on.click={session.take_hint()}>
           <Icon name={icons.lightbulb}/>"Hint"
         </button>

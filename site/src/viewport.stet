@@ -1,7 +1,12 @@
-// Scrolls the mat sideways, and the page up or down, to keep a scrap in sight.
+// Scrolls the mat sideways, and the page up or down, to keep a scrap or a stretch in sight.
 import browser
 import ./hold { Grip }
+import ./recut { Stretch }
 import ./sight { Extent, parts_per_pixel, scroll_for }
+
+// How many pixels a stretch's mark reaches above and below the tape. bench.css draws it to match.
+const mark_above = 23.0
+const mark_below = 8.0
 
 // `grip` is the part of the scrap that's being moved.
 pub action show(lane: Int, grip: Grip) {
@@ -9,10 +14,25 @@ pub action show(lane: Int, grip: Grip) {
 
   await next_draw()
   scrap = box_of("#scrap-{lane}")
+  scroll_to(extent(scrap.left, scrap.right), extent(scrap.top, scrap.bottom), grip == :end)
+}
+
+// This measures the tape, since the stretch's mark has usually gone once it's been recut.
+pub action show_stretch(stretch: Stretch, tape_length: Int) {
+  restart if running
+
+  await next_draw()
+  track = box_of(".tape .track")
+  beat = track.width / F64(tape_length)
+  wide = extent(track.left + beat * F64(stretch.start), track.left + beat * F64(stretch.end))
+  scroll_to(wide, extent(track.top - mark_above, track.bottom + mark_below), false)
+}
+
+fn scroll_to(wide: Extent, tall: Extent, favors_end: Bool) {
   beside_names = extent(box_of(".tape .margin").right, box_of(".bench").right)
   above_tools = extent(0.0, box_of(".tools").top)
-  across = scroll_for(extent(scrap.left, scrap.right), beside_names, grip == :end)
-  down = scroll_for(extent(scrap.top, scrap.bottom), above_tools, false)
+  across = scroll_for(wide, beside_names, favors_end)
+  down = scroll_for(tall, above_tools, false)
   if across != 0 { element(".bench").scroll_by(across, 0) }
   if down != 0 { window.scroll_by(0, down) }
 }

@@ -1,0 +1,158 @@
+// The hints on a finished tape, as the player meets them.
+import json
+import test_tabs { BrowserTab, css, open_tab }
+import ./helpers {
+  FakeSpeaker, arrange, click_times, figures, has_star, is_in_sight, open_at_size, shows_on_screen,
+  span, verdict, view_of,
+}
+import ./puzzle { deal }
+import ./scrap { Scrap }
+import ./shelf { Shelf }
+import ./small_songs { lanes_changed }
+import ./speaker { Speaker }
+import ./tape
+
+with test_tabs, Speaker = FakeSpeaker {}
+
+// Takes a hint, and gives its sentence.
+fn ask(tab: BrowserTab) -> Text {
+  tab.click("Hint")
+  tab.texts(css(".hint"))[0]
+}
+
+fn marked(tab: BrowserTab) -> Text? {
+  if tab.count(css(".stretch")) == 0 { return none }
+  tab.name_of(css(".stretch")).replace(": marked for a recut", "")
+}
+
+fn saved_scraps(tab: BrowserTab) -> List<Scrap> {
+  shelf = json.decode<Shelf>(tab.stored(:unsent, "shelf") else panic("hints are saved"))
+  number = shelf.number_at(shelf.level)
+  shelf.work_on(shelf.level, number).restore(deal(shelf.level, number).scraps)
+}
+
+fn takes_changed(before: [Scrap], after: [Scrap]) -> List<Text> {
+  lanes_changed(before, after).map(lane => tape.names(before)[lane])
+}
+
+test "one hint marks a stretch and the next recuts it, as a single step for Undo and Redo" {
+  set_time_limit(120s)
+  tab = open_at_size("Single", 1280, 800)
+  click_times(tab, "Hint", 10)
+  at_par = saved_scraps(tab)
+  expect marked(tab) is none
+  expect ask(tab) == "Beats 28 to 39 can be cut with fewer splices."
+  expect marked(tab) == "Beats 28 to 39" and saved_scraps(tab) == at_par and not has_star(tab)
+
+  expect ask(tab) == "Beats 28 to 39 are recut, saving 1 splice."
+  tighter = saved_scraps(tab)
+  heard =
+    List.filled_by(8, i => tape.names(tighter)[tape.lane_at(tighter, 29 + i) else panic("no gaps")])
+  expect heard == ["4", "4", "4", "4", "1b", "1b", "1b", "1b"]
+  expect verdict(tab)
+    == "It took just 5 splices, which is 1 under par. It can't be done in fewer. You had 12 hints."
+  expect has_star(tab) and marked(tab) is none and not tab.is_visible("Hint")
+
+  tab.click("Undo")
+  expect saved_scraps(tab) == at_par and has_star(tab) and marked(tab) is none
+  expect figures(tab) == ["Splices", "6", "Par", "6", "Best", "5", "Fewest", "5"]
+  expect not tab.has_text(css(".hint"), "recut")
+  expect ask(tab) == "Beats 28 to 39 can be cut with fewer splices." and saved_scraps(tab) == at_par
+
+  // Marking added no step, so the recut is still there to redo.
+  tab.click("Redo")
+  expect saved_scraps(tab) == tighter and marked(tab) is none
+}
+
+test "on a phone, hints lead to Fewest, show each stretch, and leave the selection and the song" {
+  set_time_limit(120s)
+  tab = open_at_size("Extended", 390, 800)
+  click_times(tab, "Hint", 14)
+  tab.click("Keep a copy")
+  var changes = List<List<Text>>()
+  for (beats, splices) in [("12 to 14", "8"), ("17 to 20", "7"), ("42 to 52", "6")] {
+    before = saved_scraps(tab)
+    expect ask(tab) == "Beats {beats} can be cut with fewer splices."
+    expect is_in_sight(tab, css(".stretch")) and shows_on_screen(tab, css(".hint"))
+    expect shows_on_screen(tab, "Hint") and tab.texts(css(".chosen b")) == ["Take 4b"]
+    showing_stretch = view_of(tab)
+
+    expect ask(tab) == "Beats {beats} are recut, saving 1 splice." and figures(tab)[1] == splices
+    expect view_of(tab) == showing_stretch and shows_on_screen(tab, css(".hint"))
+    expect tab.texts(css(".chosen b")) == ["Take 4b"]
+    changes.push(takes_changed(before, saved_scraps(tab)))
+  }
+
+  expect changes[0] == ["3a", "5a"] and not tab.is_visible("Hint")
+
+  // These are takes 2a and 3b.
+  for lane in [2, 5] {
+    (was, now) = (deal(:extended, 1).scraps[lane].place, saved_scraps(tab)[lane].place)
+    expect was.is_backward and not now.is_backward and now.is_on_tape
+  }
+
+  expect changes[2].has("2a") and changes[2].has("3b")
+  tab.click("Keep a copy")
+  [at_nine, at_six] = tab.downloads() else panic("there should be two files")
+  expect at_nine.name == at_six.name and at_nine.body == at_six.body
+}
+
+fn open_second(level: Str) -> BrowserTab {
+  tab = open_at_size(level, 1280, 800)
+  tab.click("Next song")
+  tab
+}
+
+fn press_until(tab: BrowserTab, number: Int, key: Str, beats: Str) {
+  tab.focus(helpers.scrap(number))
+  for _ in 0..8 {
+    if not span(tab, number).contains(beats) { tab.press(key) }
+  }
+
+  expect span(tab, number).contains(beats)
+}
+
+// Takes 1b, 3 and 5 are scraps 2, 4 and 7.
+test "the mark stays while the player tries things, until they finish in fewer splices" {
+  set_time_limit(120s)
+  tab = open_second("Single")
+  click_times(tab, "Hint", 11)
+  expect marked(tab) == "Beats 29 to 32" and tab.has_text(css(".hint"), "29 to 32")
+  tab.click("Stop")
+  tab.click("Play tape")
+  tab.click("Stop")
+  expect not tab.has_text(css(".hint"), "29 to 32")
+  press_until(tab, 7, "s", "beats 35 to 39")
+  press_until(tab, 2, "a", "beats 31 to")
+  expect not tab.is_visible("One clean song!") and marked(tab) == "Beats 29 to 32"
+  press_until(tab, 4, "f", "to 30")
+  expect verdict(tab).starts_with("It took just 5 splices") and has_star(tab)
+  expect marked(tab) is none
+}
+
+test "a single beat is marked and recut, and only the scrap in the way changes" {
+  set_time_limit(120s)
+  tab = open_tab("/")
+  click_times(tab, "Hint", 6)
+  arrange(tab, 2, slide: 2)
+  expect span(tab, 2) == "beats 13 to 20"
+  press_until(tab, 2, "d", "beat 13")
+  expect verdict(tab)
+    == "It took 5 splices, which is 2 over par. It can be done in 3. You had 6 hints."
+  before = saved_scraps(tab)
+  expect ask(tab) == "Beat 13 can be cut with fewer splices."
+  expect ask(tab) == "Beat 13 is recut, saving 2 splices."
+  expect takes_changed(before, saved_scraps(tab)) == ["2"]
+}
+
+test "the earlier of two stretches comes first, and a reload forgets the mark" {
+  set_time_limit(120s)
+  tab = open_second("Extended")
+  click_times(tab, "Hint", 15)
+  expect marked(tab) == "Beats 22 to 25"
+  tab.reload()
+  expect marked(tab) is none
+  expect ask(tab) == "Beats 22 to 25 can be cut with fewer splices."
+  expect ask(tab) == "Beats 22 to 25 are recut, saving 1 splice." and figures(tab)[1] == "8"
+  expect ask(tab) == "Beats 55 to 58 can be cut with fewer splices."
+}
