@@ -1,16 +1,19 @@
 // The hints on a finished tape, as the player meets them.
 import json
-import test_tabs { BrowserTab, css, open_tab }
+import test_tabs { BrowserTab, css, open_tab, wait }
 import ./helpers {
-  FakeSpeaker, arrange, click_times, figures, has_star, is_in_sight, open_at_size, shows_on_screen,
-  span, verdict, view_of,
+  FakeSpeaker, arrange, clearance, click_times, figures, has_star, is_in_sight, open_at_size,
+  shows_on_screen, span, verdict, view_of,
 }
+import ./level { Level }
 import ./puzzle { deal }
 import ./scrap { Scrap }
-import ./shelf { Shelf }
+import ./shelf { Shelf, Work }
 import ./small_songs { lanes_changed }
 import ./speaker { Speaker }
 import ./tape
+import ./fewest
+import ./synth
 
 with test_tabs, Speaker = FakeSpeaker {}
 
@@ -155,4 +158,160 @@ test "the earlier of two stretches comes first, and a reload forgets the mark" {
   expect ask(tab) == "Beats 22 to 25 can be cut with fewer splices."
   expect ask(tab) == "Beats 22 to 25 are recut, saving 1 splice." and figures(tab)[1] == "8"
   expect ask(tab) == "Beats 55 to 58 can be cut with fewer splices."
+}
+
+// Saves song 1 of a level with these scraps, as another tab would.
+fn save(tab: BrowserTab, level: Level, scraps: [Scrap]) {
+  var work = Work {}
+  work.record(scraps.map(it => it.place), tape.score(deal(level, 1).song, scraps))
+  var shelf = Shelf { level }
+  shelf.works[(level, 1)] = work
+  tab.store(:unsent, "shelf", json.encode(shelf))
+}
+
+fn open_at_par(level: Level, width: Int = 1280, height: Int = 800) -> BrowserTab {
+  tab = open_at_size(level.label, width, height)
+  save(tab, level, deal(level, 1).answer)
+  tab
+}
+
+test "Start over and opening another song take the mark away, and it doesn't come back" {
+  tab = open_at_par(:single)
+  tab.click("Hint")
+  expect marked(tab) == "Beats 28 to 39"
+  for control in each(
+    ["Start over", "Undo"],
+    ["Next song", "Previous song"],
+    ["Jingle", "Single"],
+  ) {
+    tab.click(control)
+    expect marked(tab) is none
+  }
+
+  expect ask(tab) == "Beats 28 to 39 can be cut with fewer splices."
+}
+
+test "another tab takes the mark away only by finishing in fewer splices" {
+  tab = open_at_par(:single)
+  tab.click("Hint")
+  dealt = deal(:single, 1)
+  save(tab, :single, dealt.scraps)
+  expect marked(tab) == "Beats 28 to 39" and not tab.has_text(css(".hint"), "Beats")
+  save(tab, :single, fewest.tightest_tape(dealt.song, dealt.scraps))
+  expect marked(tab) is none and has_star(tab)
+}
+
+test "the mark outlasts the hints that mend a spoiled tape, and its next hint recuts it" {
+  tab = open_at_par(:single)
+  tab.click("Hint")
+  tab.click("Take 1a is on the tape")
+  expect not tab.is_visible("One clean song!")
+  tab.click("Hint")
+  expect tab.is_visible("One clean song!") and marked(tab) == "Beats 28 to 39"
+  expect ask(tab) == "Beats 28 to 39 are recut, saving 1 splice."
+}
+
+test "a hint marks another stretch in place of the old one, and Undo can then beat that" {
+  set_time_limit(120s)
+  tab = open_at_par(:single)
+  tab.click("Hint")
+
+  // Another tab trims the spare scrap to a single beat, which is right, and beside a splice.
+  dealt = deal(:single, 1)
+  spare = dealt.answer.find_where(it => not it.place.is_on_tape) else panic("a Single has a spare")
+  var untidy = copy dealt.answer
+  untidy[spare] = untidy[spare].after(:trim_end(0))
+  save(tab, :single, untidy)
+  tab.click("Take {tape.names(untidy)[spare]} is on the tape")
+  expect figures(tab)[1] == "7" and marked(tab) == "Beats 28 to 39"
+  tab.click("Hint")
+  expect marked(tab) == "Beat {untidy[spare].place.end}"
+  tab.click("Undo")
+  expect figures(tab)[1] == "6" and marked(tab) is none
+}
+
+test "a tape that's playing goes on with the new cut, whose beats are ticked as they're heard" {
+  set_time_limit(120s)
+  tab = open_at_par(:single)
+  dealt = deal(:single, 1)
+  tab.click("Play tape")
+  wait(30s)
+  expect tab.count(css(".marks .right")) == 48
+  tab.click("Hint")
+  expect tab.is_visible("Play tape") and tab.count(css(".marks .right")) == 48
+
+  tab.click("Play from beat 25")
+  tab.click("Hint")
+  expect tab.count(css(".marks .right")) == 36
+    and tab.count(css(".marks > :nth-child(28) .mark")) == 0
+  wait(30s)
+  expect tab.count(css(".marks .right")) == 48 and Speaker.reset.calls.size == 2
+  sent = Speaker.play.calls[48..].map(call => call.args)
+  expect sent.size == 24
+  for i, beat in sent {
+    expect beat.left == synth.sound_of(dealt.song, tape.frame_at(dealt.answer, 24 + i))
+    expect (beat.at - sent[0].at - F64(i * beat.left.size) / 32_000.0).abs() < 0.00001
+  }
+}
+
+test "neither hint starts the sound, nor stops Compare" {
+  tab = open_at_par(:single)
+  is_comparing = each(false, true)
+  if is_comparing { tab.click("Compare") }
+  click_times(tab, "Hint", 2)
+  wait(1s)
+  expect has_star(tab)
+    and tab.is_visible("Play tape")
+    and Speaker.reset.calls.size == Int(is_comparing)
+  expect tab.attribute("Compare", "aria-pressed") == "{is_comparing}"
+}
+
+// Where Single 1's beats 28 to 39 are, whether they're marked or not.
+fn room_around_stretch(tab: BrowserTab) -> helpers.Clearance {
+  room = clearance(tab, css(".tape .track"))
+  beat = tab.bounding_box(css(".tape .track")).width / 48.0
+  helpers.Clearance { ..room, left: room.left + 27.0 * beat, right: room.right + 9.0 * beat }
+}
+
+test "each hint moves the view just enough to show the stretch, or its start if it's too wide" {
+  set_time_limit(120s)
+  (width, direction) = each((260, -1.0), (260, 1.0), (200, -1.0), (200, 1.0))
+  tab = open_at_par(:single, width: width, height: 420)
+  for _ in 0..2 {
+    tab.scroll_by(css(".tape .margin"), 2000.0 * direction, 0.0)
+    tab.scroll_by(css(".chosen"), 0.0, 2000.0 * direction)
+    tab.press_in("Hint", "enter")
+    room = room_around_stretch(tab)
+    expect (room.left + room.right < 0.0) == (width == 200)
+    expect 0.0 <= (if width == 260 and direction < 0.0 { room.right } else { room.left }) < 1.0
+
+    // The mark reaches 23 pixels above the tape, and 8 below.
+    expect 0.0 <= (if direction < 0.0 { room.below - 8.0 } else { room.above - 23.0 }) < 1.0
+  }
+}
+
+test "the mark spans its beats, under the splices and clear of the beats' marks" {
+  tab = open_at_par(:single, width: each(390, 1280))
+  tab.click("Play from beat 29")
+  wait(1s)
+  tab.click("Hint")
+  (mark, room) = (clearance(tab, css(".stretch")), room_around_stretch(tab))
+  expect (mark.left - room.left).abs() < 0.1 and (mark.right - room.right).abs() < 0.1
+  expect clearance(tab, css(".stretch svg")).above == room.above - 23.0
+  expect mark.below == room.below - 8.0
+  box = tab.bounding_box(css(".stretch"))
+  expect box.y + box.height <= tab.bounding_box(css(".marks > :nth-child(29) svg")).y
+  expect tab.count(css(".stretch ~ .splice")) == 6
+}
+
+test "a hint that marks a stretch during a drag puts the held scrap back" {
+  tab = open_at_par(:single)
+  before = span(tab, 1)
+  tab.point_at(helpers.scrap(1), 50.0, 15.0)
+  tab.pointer_down()
+  tab.point_at(helpers.scrap(1), 120.0, 15.0)
+  expect span(tab, 1) != before
+  tab.press_in("Hint", "enter")
+  tab.pointer_up()
+  expect span(tab, 1) == before and marked(tab) == "Beats 28 to 39" and tab.is_disabled("Undo")
 }
