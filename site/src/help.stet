@@ -47,5 +47,9 @@ view Steps() {
       <b>"Use few splices."</b>
       " Any take will do wherever its notes are right, and you won't need every scrap. Untick one to take it off the tape."
     </li>
+    <li>
+      <b>"Find the tightest cut."</b>
+      " Once you've finished a song, the card shows the Fewest splices that it can be done in, which is often under par. Match that to win a star. Until your tape does, Hint marks a stretch that can be cut with fewer splices. Try it yourself, or press Hint again to have it recut."
+    </li>
   </ol>
 }

@@ -92,6 +92,7 @@ test "keys do nothing while the help is open" {
   tab = open_tab("/")
   tab.click("How to play")
   expect tab.has_text(css("dialog"), "Slide it right")
+  expect tab.has_text(css("dialog"), "Find the tightest cut.")
   tab.press("right")
   tab.press("escape")
   expect tab.count(css("dialog")) == 0 and span(tab, 1) == "beats 1 to 12"
