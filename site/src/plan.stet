@@ -27,25 +27,25 @@ pub fn tightest_plans(choices: [List<Piece>]) -> List<List<Passage>> {
 }
 
 fn Search.new(choices: [List<Piece>]) -> Search {
-  passages = List.filled_by(choices.size, start => {
-    choices[start].map(piece => Passage { piece, start, end: reach(choices, piece, start) })
-  })
-
-  // This lets a scrap be in several places at once, so a real plan may need more.
+  var passages = List.filled(choices.size + 1, List<Passage>())
   var floors = List.filled(choices.size + 1, 0)
   for at in reverse 0..choices.size {
+    passages[at] = choices[at].map(piece => longest_passage(piece, at, passages[at + 1]))
+
+    // This lets a scrap be in several places at once, so a real plan may need more.
     floors[at] = 1 + (passages[at].map(passage => floors[passage.end]).min() else 0)
   }
 
   Search { passages, floors }
 }
 
-fn reach(choices: [List<Piece>], piece: Piece, start: Int) -> Int {
-  for at in start + 1..choices.size {
-    if not choices[at].has(piece) { return at }
+// `next` has the longest passages that start a beat later.
+fn longest_passage(piece: Piece, start: Int, next: [Passage]) -> Passage {
+  for rest in next {
+    if rest.piece == piece { return Passage { piece, start, end: rest.end } }
   }
 
-  choices.size
+  Passage { piece, start, end: start + 1 }
 }
 
 // Gives the ways to carry on from `so_far`, which ends at `at`, in `most` more passages or fewer.
@@ -58,7 +58,7 @@ fn Search.finish(
   stops_at_first: Bool = false,
 ) -> List<List<Passage>> {
   if @floors[at] > most { return [] }
-  if at == @passages.size { return [so_far] }
+  if at == @passages.size - 1 { return [so_far] }
 
   var found = List<List<Passage>>()
   for passage in @passages[at] {

@@ -54,6 +54,10 @@ pub data Marked { stretch: Stretch, splices: Int }
 
 pub var marked: Marked? = none
 
+// Only a hint reads this, so no move waits for it, and a stretch's second hint doesn't search
+// again.
+live loose_stretch = stretch_to_recut(@song, @settled)
+
 fn with_drag(take arranged: List<Scrap>, drag: Hold?) -> List<Scrap> {
   if drag is some(it) {
     arranged[it.lane] = pulled(arranged[it.lane], it.grip, it.moved_by)
@@ -123,7 +127,7 @@ fn mend() {
 
 // A stretch's first hint only marks it, and leaves the player to cut it.
 fn tighten(splices: Int) {
-  stretch = stretch_to_recut(@song, @settled) else return
+  stretch = @loose_stretch else return
   count_hint()
   if @marked?.stretch == stretch {
     tighter = recut(@song, @settled, stretch)
