@@ -1,6 +1,7 @@
 // Makes a tape follow a plan, and leaves as many of its scraps alone as it can.
 import ./fewest { laid_out }
 import ./plan { Passage, Piece }
+import ./puzzle { have_same_recordings }
 import ./scrap { Scrap }
 import ./tape
 
@@ -10,6 +11,8 @@ pub fn with_fewest_changes(
   plans: [List<Passage>],
   choices: [List<Piece>],
 ) -> List<Scrap> {
+  claim have_same_recordings(result, scraps)
+
   var best = laid_out(scraps, plans[0])
   edges = edges_of(scraps)
   for latest in plans {
@@ -67,6 +70,10 @@ fn spliced_at(take passages: List<Passage>, i: Int, at: Int) -> List<Passage> {
 
 // Moves `most` scraps or fewer to their places in `goal`, so that the tape follows the plan.
 fn moved_toward(goal: [Scrap], scraps: [Scrap], passages: [Passage], most: Int) -> List<Scrap>? {
+  claim if have_same_recordings(goal, scraps) and result is some(found) {
+    have_same_recordings(found, scraps)
+  }
+
   suspects = first_in_the_way(scraps, passages) else return scraps
   if most <= 0 { return none }
   for lane in suspects {
