@@ -1,7 +1,7 @@
 // The fewest splices that a song can be finished in.
 import ./plan { Passage, Piece, can_be_laid, keeps_to, passages_from, tightest_plans }
 import ./puzzle { have_same_recordings }
-import ./scrap { Place, Recording, Scrap }
+import ./scrap { Place, Scrap }
 import ./song { Song }
 import ./tape { is_finished, is_on_top, is_splice, splice_count }
 
@@ -51,30 +51,11 @@ pub fn tightest_tape(song: Song, scraps: [Scrap]) -> List<Scrap> {
 
 // These pieces include every one that's right at this beat.
 pub spec fn has_all_right(pieces: [Piece], song: Song, scraps: [Scrap], at: Int) -> Bool {
-  every lane in 0..scraps.size {
-    has_right_beats(
-      pieces,
-      song,
-      scraps[lane].recording,
-      lane,
-      at,
-      scraps[lane].recording.chatter.size,
-    )
-  }
-}
-
-pub spec fn has_right_beats(
-  pieces: [Piece],
-  song: Song,
-  recording: Recording,
-  lane: Int,
-  at: Int,
-  count: Int,
-) -> Bool {
-  every index in 0..min(count, recording.chatter.size) {
-    if not recording.chatter[index]
-        and song.beats.get(recording.first + index) == song.beats.get(at) {
-      any piece in pieces { piece.lane == lane and piece.left == at - index }
+  every lane, scrap in scraps {
+    every index, has_chatter in scrap.recording.chatter {
+      if not has_chatter and song.beats.get(scrap.recording.first + index) == song.beats.get(at) {
+        any piece in pieces { piece.lane == lane and piece.left == at - index }
+      }
     }
   }
 }
@@ -92,12 +73,7 @@ fn pieces_right_at(song: Song, scraps: [Scrap], at: Int) -> List<Piece> {
 
   var found = List<Piece>()
   for lane, scrap in scraps {
-    invariant has_all_right(found, song, scraps[..lane], at)
-
     for index, has_chatter in scrap.recording.chatter {
-      invariant has_all_right(found, song, scraps[..lane], at)
-      invariant has_right_beats(found, song, scrap.recording, lane, at, index)
-
       if has_chatter or song.beats.get(scrap.recording.first + index) != song.beats.get(at) {
         continue
       }
@@ -166,7 +142,6 @@ pub proof fn a_finished_tape_is_a_cut(
     prove tape.verdict(song, tape.frame_at(other, at), at) == :right
   }
 
-  prove plays(other, cut)
   what_plays_can_be_laid(other, cut)
   passages_end_at_splices(other, cut, 0)
 }
@@ -181,8 +156,5 @@ proof fn passages_end_at_splices(scraps: [Scrap], cut: [Piece], from: Int) {
   claim passages_from(cut, from)
     <= range_list(from + 1, cut.size).count(at => is_splice(scraps, at)) + 1
 
-  if from + 1 < cut.size {
-    passages_end_at_splices(scraps, cut, from + 1)
-    range_list_join(from + 1, from + 2, cut.size)
-  }
+  if from + 1 < cut.size { passages_end_at_splices(scraps, cut, from + 1) }
 }

@@ -60,6 +60,7 @@ pub fn tightest_plans(choices: [List<Piece>]) -> List<List<Passage>> {
 
   search = Search(choices)
   for count in 0..choices.size + 1 {
+    // The search misses nothing, so each count that it has given up on was too few for any cut.
     invariant every cut: List<Piece> {
       if keeps_to(cut, choices) and can_be_laid(cut) { count <= passages_from(cut, 0) }
     }
@@ -83,6 +84,7 @@ spec fn can_match(passages: [Passage], cut: [Piece], at: Int) -> Bool {
   }
 }
 
+// That holds at each beat from `from` on, and no floor asks for more passages than the cut has.
 spec fn keeps_up(passages: [List<Passage>], floors: [Size], cut: [Piece], from: Int) -> Bool {
   require from >= 0
 
@@ -149,6 +151,7 @@ spec fn starts_like(so_far: [Passage], cut: [Piece], at: Int) -> Bool {
   }
 }
 
+// The search has chosen as the cut does so far, and has passages enough for the rest of it.
 spec fn Search.is_level_with(self, cut: [Piece], so_far: [Passage], at: Int, most: Int) -> Bool {
   keeps_up(@passages, @floors, cut, 0)
     and can_be_laid(cut)
@@ -176,7 +179,6 @@ fn Search.finish(
 
   var found = List<List<Passage>>()
   for i, passage in @passages[at] {
-    invariant every passages in found { passages.size <= so_far.size + most }
     invariant every cut: List<Piece> {
       if found.is_empty() and @is_level_with(cut, so_far, at, most) {
         every tried in 0..i { @passages[at][tried].piece != cut[at] }

@@ -79,12 +79,9 @@ pub fn stretch_to_recut(song: Song, scraps: [Scrap]) -> Stretch? {
 
   // If a stretch has no recut then nor has any part of it, so one miss settles each start.
   for start in 0..length {
-    invariant shortest.start <= start and shortest.end <= length
-    invariant beats_all_before(song, scraps, shortest, start)
-
     while shortest.length() > 1 {
       invariant shortest.start <= start and shortest.end <= length
-      invariant beats_all_before(song, scraps, shortest, start)
+      invariant comes_first_so_far(song, scraps, shortest, start)
 
       shorter = Stretch { start, end: min(start + shortest.length() - 1, length) }
       if not has_plan(choices_for(shorter, right, heard), splices - 1) {
@@ -102,7 +99,8 @@ pub fn stretch_to_recut(song: Song, scraps: [Scrap]) -> Stretch? {
   shortest
 }
 
-spec fn beats_all_before(song: Song, scraps: [Scrap], shortest: Stretch, start: Int) -> Bool {
+// No stretch that begins before `start` and has a recut comes ahead of `shortest`.
+spec fn comes_first_so_far(song: Song, scraps: [Scrap], shortest: Stretch, start: Int) -> Bool {
   every stretch: Stretch {
     every other: List<Scrap> {
       if stretch.start < start
@@ -164,6 +162,7 @@ fn pieces_heard(scraps: [Scrap], length: Int) -> List<Piece> {
   })
 }
 
+// The cut is right throughout, and differs from what's heard only inside the stretch.
 spec fn stays_within(cut: [Piece], stretch: Stretch, right: [List<Piece>], heard: [Piece]) -> Bool {
   keeps_to(cut, right)
     and can_be_laid(cut)
@@ -195,6 +194,7 @@ fn choices_for(stretch: Stretch, right: [List<Piece>], heard: [Piece]) -> List<L
   })
 }
 
+// So the search of a stretch misses no recut of it.
 proof fn a_recut_is_a_cut(
   song: Song,
   scraps: [Scrap],
