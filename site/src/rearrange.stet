@@ -5,7 +5,8 @@ import ./puzzle { have_same_recordings }
 import ./scrap { Scrap }
 import ./tape
 
-// `plans` are the tightest for these choices. It takes the first of those that change the fewest.
+// `plans` are the tightest for these choices, and the tape follows none of them yet. It takes the
+// first of those that change the fewest scraps.
 pub fn with_fewest_changes(
   scraps: [Scrap],
   plans: [List<Passage>],

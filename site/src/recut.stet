@@ -128,6 +128,7 @@ pub fn recut(song: Song, scraps: [Scrap], stretch: Stretch) -> List<Scrap> {
   choices = choices_for(stretch, right, heard)
   plans = tightest_plans(choices)
   planned = plans[0].size - 1
+  if planned >= before { panic("this stretch has a recut") }
   prove every other: List<Scrap> {
     if is_recut(song, scraps, stretch, other) { planned <= splice_count(other, length) }
   } by {
@@ -139,7 +140,6 @@ pub fn recut(song: Song, scraps: [Scrap], stretch: Stretch) -> List<Scrap> {
   // A slip in the search mustn't spoil the player's tape.
   splices = tape.score(song, arranged) else panic("a recut leaves the tape finished")
   if splices != planned { panic("a recut follows its plan") }
-  if splices >= before { panic("this stretch has a recut") }
   for at in 0..length {
     invariant every beat in 0..at {
       stretch.start <= beat < stretch.end or sounds_the_same(scraps, arranged, beat)
