@@ -31,7 +31,9 @@ would take back the first.
 A click on the tape starts it at any beat. The keyboard starts it at a bar, by the ruler's buttons.
 
 Sound is made 0.2 seconds ahead, so a move is heard quickly. On a slow machine Compare can have gaps:
-with Chromium slowed sixfold they're up to 60 ms, though the tape has none.
+with Chromium slowed sixfold they're up to 60 ms, though the tape has none. A hint on a finished tape
+takes 10 to 20 ms. Pressed at the worst moment, on the hardest tapes that were found, it left no gap with
+Chromium slowed fourfold, and one of up to 110 ms at sixfold.
 
 The tools work on the selected scrap. Up and Down choose another. Tab and Shift+Tab never do, and among
 the scraps they stop only at that one.
@@ -97,6 +99,13 @@ those that tie.
 - **The score is the number of splices,** and only a finished tape has one. A splice is counted at
   each beat where one scrap takes over from another, and nowhere else, so the sound can't jump without
   one. Par is counted in the same way (tape.stet, puzzle.stet).
+- **No finished tape has fewer splices than Fewest,** wherever its scraps lie (fewest.stet, plan.stet).
+  That some tape reaches it is checked on every call, by laying that tape out and scoring it.
+- **A hint misses no recut** (recut.stet). It finds a stretch on any finished tape that another can beat.
+  No shorter stretch has a recut, nor an earlier one as short, and no recut of that stretch saves more
+  splices than the hint's. That the hint's recut leaves the tape finished, in fewer splices, and changes
+  no beat outside the stretch, is checked on every call. That it passes this check, and changes as few
+  scraps as it can, are only tested.
 - **Saved places bring the scraps back as they were left,** and places that don't suit the scraps are
   ignored. Recording a score keeps the lower of that and the best so far. Neither a move nor a saved
   game changes what's on a scrap (scrap.stet, shelf.stet).
@@ -118,6 +127,12 @@ or making cues into sound.
   three clean beats, and there's a false fit. Beats with the same notes list them in the same order.
 - Each level and number deals the puzzle that it did in the first release, by a digest of all of them.
   A Single and an Extended that were finished in that release are still finished.
+- In all 2,997 puzzles, Fewest is found, the player's moves can reach a tape that has it, and recuts lead
+  there from the answer. They do from 300 untidy tapes too.
+- Fewest, the stretch, the splices saved and the number of scraps changed, against trying every
+  arrangement of some songs of six beats.
+- When the card shows Fewest, and the page a star or a Hint button. When a stretch is marked, what its
+  hints say, and what they do to Undo, the selection, the sound and the view.
 - The same notes give the same samples. The speaker is sent the samples of the scraps as they lie, with
   no gaps, and those of a finished tape and its WAV file are the song's.
 - What the real speaker plays. test/speaker.mjs runs the built page in Chromium, and checks each ear's
@@ -131,7 +146,8 @@ or making cues into sound.
   (test/lost-release.mjs).
 - That each key, tool and hint leaves its scrap in sight, and that the view moves no further than that,
   and not at all for a drag. Moving it leaves the scraps, the sound and Undo alone.
-- That at 390 by 800, with or without a touch screen, the first screen has the tape and four whole lanes.
+- That at 390 by 800, with or without a touch screen, the first screen has the tape and four whole lanes,
+  even with Fewest and a star.
 - Which saved places suit a scrap, at each limit of `Place.fits`.
 - That hints are explained and lead to a finished tape, the marks and the faults that they name, the
   figures on the card, the advice, the drawings, turning the pointer's moves into beats, and the keys.
@@ -146,6 +162,7 @@ It's all in site/src, but for the scripts that drive Chromium themselves, which 
 |-|-|
 | Composing | song, phrasebook, composer |
 | The rules | scrap, tape, level, takes, puzzle, program, hold, hint, advice, shelf, sight |
+| The tightest cut | plan, fewest, recut, rearrange |
 | Sound | band, announcer, synth, wav, speaker |
 | State | session, playback, keys, viewport |
 | Views | app, bench, lane, strip, sketch, tools, cassette, card, picker, help |
