@@ -51,11 +51,29 @@ sight**: all of its kept beats show, clear of the take names and the tools.
 - A move or a hint that finishes the tape shows the card instead, and plays the tape. Undo and Redo
   do neither.
 
+### Following the tape
+
+Where the mat is wider than the window, it **follows** the tape, like turning a page. That goes for the
+tape however it's started, but not for Listen or Compare. While the mat is following, the beat that's
+sounding shows. Following changes nothing that's heard, and never moves the page up or down.
+
+- While that beat shows whole, clear of the take names, the mat keeps still.
+- When a beat begins that doesn't, blank or not, the mat jumps sideways with no glide. That beat then
+  lies where beat 1 does on an unscrolled mat, or as near as the mat's end allows.
+- If you scroll the mat sideways, it stops following until the tape is next started. So it does if a key,
+  a tool or a hint scrolls it sideways for you, so that what you asked to see stays in sight.
+- Scrolling the page up or down doesn't stop it. Nor does resizing the window or turning the phone, and
+  if that hides the beat, the mat jumps at once.
+- Following waits while a scrap is held, since a jump would move the scrap. It catches up as soon as
+  that's let go.
+- When the tape is stopped or runs out, the mat stays where it is.
+
 ### The tightest cut
 
 **Fewest** is the least number of splices in any finished tape that can be made from a song's scraps.
 It's secret until the song has a Best, and then the card shows it. A finished tape says whether it can
-be done in fewer, and a song whose Best is down to Fewest has a star beside its number.
+be done in fewer, and a song whose Best is down to Fewest has a star beside its number. The star is
+clear of the number and the arrows, and winning it shifts nothing.
 
 Hints go on while the tape is finished in more than Fewest. A **recut** of a stretch of beats gives a
 finished tape with fewer splices, in which every beat outside the stretch still comes from the same beat
