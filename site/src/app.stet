@@ -3,6 +3,7 @@ import widgets/toasts
 import ./bench { Bench }
 import ./card { Card }
 import ./cassette { Cassette }
+import ./following
 import ./help { Help }
 import ./keys
 import ./picker { Picker }

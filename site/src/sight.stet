@@ -1,4 +1,4 @@
-// How far to scroll, across or down, to have a scrap in sight.
+// How far to scroll, across or down, to have a scrap or the beat that's sounding in sight.
 
 // Browsers lay a page out in fractions of a pixel, but may scroll it only by whole ones.
 pub const parts_per_pixel = 64
@@ -31,6 +31,30 @@ pub fn scroll_for(scrap: Extent, opening: Extent, favors_end: Bool) -> Int {
   least = (scrap.end - opening.end).ceil_div(parts_per_pixel)
   most = (scrap.start - opening.start).floor_div(parts_per_pixel)
   if least <= most { max(least, min(0, most)) } else if favors_end { least } else { most }
+}
+
+// Gives whole pixels to the right. `home` is where beat 1 starts on an unscrolled mat. The browser
+// cuts a jump short at the mat's end.
+pub fn jump_for(beat: Extent, opening: Extent, home: Int) -> Int {
+  // The mat keeps still while the beat shows whole. Otherwise the beat goes to within a pixel of
+  // home, and not past it.
+  claim if shows_all(beat, opening, 0) {
+    result == 0
+  } else {
+    0 <= beat.start - result * parts_per_pixel - home < parts_per_pixel
+  }
+
+  // The beat is never left hidden, even if the mat's end is only `room` pixels away.
+  spec fits_at_home =
+    opening.start <= home and home + (beat.end - beat.start) + parts_per_pixel <= opening.end
+  claim every room: Int {
+    if fits_at_home and room >= 0 and beat.end - room * parts_per_pixel <= opening.end {
+      shows_all(beat, opening, min(result, room))
+    }
+  }
+
+  if opening.start <= beat.start and beat.end <= opening.end { return 0 }
+  (beat.start - home).floor_div(parts_per_pixel)
 }
 
 spec fn shows_all(scrap: Extent, opening: Extent, pixels: Int) -> Bool {

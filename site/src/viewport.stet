@@ -1,8 +1,8 @@
-// Scrolls the mat sideways, and the page up or down, to keep a scrap or a stretch in sight.
+// Scrolls the mat sideways, and the page up or down, to keep a scrap, a stretch or a beat in sight.
 import browser
 import ./hold { Grip }
 import ./recut { Stretch }
-import ./sight { Extent, parts_per_pixel, scroll_for }
+import ./sight { Extent, jump_for, parts_per_pixel, scroll_for }
 
 // How many pixels a stretch's mark reaches above and below the tape. bench.css draws it to match.
 const mark_above = 23.0
@@ -23,15 +23,28 @@ pub action show_stretch(stretch: Stretch, tape_length: Int) {
 
   await next_draw()
   track = box_of(".tape .track")
-  beat = track.width / F64(tape_length)
-  wide = extent(track.left + beat * F64(stretch.start), track.left + beat * F64(stretch.end))
+  wide = beats_of(track, stretch.start, stretch.end, tape_length)
   scroll_to(wide, extent(track.top - mark_above, track.bottom + mark_below), false)
 }
 
+pub fn jump_to_beat(at: Int, tape_length: Int) {
+  bench = element(".bench")
+  track = box_of(".tape .track")
+  home = in_parts(track.left + bench.scroll_left)
+  across = jump_for(beats_of(track, at, at + 1, tape_length), beside_names(), home)
+  if across != 0 { bench.scroll_by(across, 0) }
+}
+
+fn beats_of(track: DOMRect, start: Int, end: Int, tape_length: Int) -> Extent {
+  beat = track.width / F64(tape_length)
+  extent(track.left + beat * F64(start), track.left + beat * F64(end))
+}
+
+fn beside_names() -> Extent { extent(box_of(".tape .margin").right, box_of(".bench").right) }
+
 fn scroll_to(wide: Extent, tall: Extent, favors_end: Bool) {
-  beside_names = extent(box_of(".tape .margin").right, box_of(".bench").right)
   above_tools = extent(0.0, box_of(".tools").top)
-  across = scroll_for(wide, beside_names, favors_end)
+  across = scroll_for(wide, beside_names(), favors_end)
   down = scroll_for(tall, above_tools, false)
   if across != 0 { element(".bench").scroll_by(across, 0) }
   if down != 0 { window.scroll_by(0, down) }
