@@ -3,7 +3,6 @@ import widgets/toasts
 import ./bench { Bench }
 import ./card { Card }
 import ./cassette { Cassette }
-import ./following
 import ./help { Help }
 import ./keys
 import ./picker { Picker }

@@ -1,5 +1,6 @@
 // The cutting mat, with the player's tape along the top and the scraps below it.
 import icons { Icon }
+import ./following
 import ./lane { Lane }
 import ./playback
 import ./session
@@ -9,7 +10,7 @@ import ./tape { Verdict }
 import ./strip { Strip, percent }
 
 pub view Bench() {
-  <section class="bench" aria-label="Cutting mat">
+  <section class="bench" aria-label="Cutting mat" on.scroll={following.stop_if_scrolled()}>
     <div class="mat" class.crowded={session.scraps.size > 5} style.--beats={session.length}>
       <Ruler/>
       <Tape/>

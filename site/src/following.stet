@@ -3,11 +3,32 @@ import ./playback
 import ./session
 import ./viewport
 
+// How far the mat was scrolled when following last left it, or none if the player has taken over.
+var left_at: F64? = none
+
+live is_following = playback.playing is some(:tape(_)) and @left_at is not none
+
+pub fn start() { @left_at = viewport.mat_scroll() }
+
+// A scroll event doesn't say who scrolled, and comes a frame late, so this goes by where the mat
+// is. A key, a tool or a hint that scrolls it counts as the player.
+pub fn stop_if_scrolled() {
+  if @is_following and @left_at != viewport.mat_scroll() { @left_at = none }
+}
+
 // This is a task of its own, so that the sound never waits for the page to be drawn.
 task follow_the_tape {
-  run while playback.playing is some(:tape(_))
+  run while @is_following
   restart on playback.sounding
 
   await next_draw()
-  if playback.sounding is some(cue) { viewport.jump_to_beat(cue.at, session.length) }
+  keep_up()
+}
+
+fn keep_up() {
+  stop_if_scrolled()
+  if @is_following and playback.sounding is some(cue) {
+    viewport.jump_to_beat(cue.at, session.length)
+    @left_at = viewport.mat_scroll()
+  }
 }

@@ -1,6 +1,8 @@
 // These count beats from 1, as the page does.
-import test_tabs { BrowserTab, css, wait }
-import ./helpers { FakeSpeaker, clearance, click_times, open_at_size, shows_on_screen, view_of }
+import test_tabs { BrowserTab, css, open_blank_tab, wait }
+import ./helpers {
+  FakeSpeaker, clearance, click_times, is_in_sight, open_at_size, shows_on_screen, view_of,
+}
 import ./speaker { Speaker }
 
 with test_tabs, Speaker = FakeSpeaker {}
@@ -171,4 +173,98 @@ test "nothing scrolls in a window that shows the whole tape" {
   expect play_from(tab, 1).jumps(1, 64).is_empty()
   wait(2s)
   expect showing(tab) == (1, 64) and view_of(tab) == before
+}
+
+test "scrolling the mat stops it following, until the tape is next started" {
+  set_time_limit(120s)
+  tab = open_phone()
+  tape = play_from(tab, 1)
+  tape.wait_for(5)
+  scroll_mat(tab, 96.0)
+  for beat in [6, 44, 64] {
+    tape.wait_for(beat)
+    expect showing(tab) == (13, 43)
+  }
+
+  wait(2s)
+  expect showing(tab) == (13, 43) and tab.is_visible("Play tape")
+  expect_unbroken_sound(64)
+  expect play_from(tab, 37).jumps(37, 45) == [(44, 34, 64)]
+}
+
+test "any sideways scroll stops it, even one before the first beat or one that's taken back" {
+  set_time_limit(120s)
+  tab = open_phone()
+  tape = play_from(tab, 25)
+  if each(false, true) { tape.wait_for(26) }
+  scroll_mat(tab, 2.0)
+  if each(false, true) { scroll_mat(tab, -2.0) }
+  before = view_of(tab)
+  tape.wait_for(33)
+  expect view_of(tab) == before
+}
+
+test "starting the tape again while it plays has the mat follow again" {
+  set_time_limit(120s)
+  tab = open_phone()
+  play_from(tab, 25).wait_for(26)
+  scroll_mat(tab, 16.0)
+  expect play_from(tab, 25).jumps(25, 35) == [(34, 34, 64)]
+}
+
+test "a finger that swipes the mat stops it following, and one that swipes the page doesn't" {
+  set_time_limit(120s)
+  tab = open_blank_tab()
+  tab.add_touch_screen()
+  tab.resize(phone_width, 800)
+  tab.visit("/")
+  tab.click("Extended")
+  tape = play_from(tab, 25)
+  (is_sideways, before) = (each(false, true), view_of(tab))
+  margin = css(".caption")
+  tab.finger_down(margin, 80.0, 10.0)
+  if is_sideways {
+    tab.finger_move(margin, 40.0, 10.0)
+  } else {
+    tab.finger_move(margin, 80.0, -30.0)
+  }
+
+  tab.finger_up()
+  tape.wait_for(28)
+  swiped = view_of(tab)
+  expect (swiped.0 != before.0) == is_sideways and (swiped.1 != before.1) != is_sideways
+  tape.wait_for(50)
+  expect if is_sideways { view_of(tab) == swiped } else { showing(tab) == (32, 62) }
+}
+
+test "a key or a tool that scrolls the mat to its scrap stops it following" {
+  set_time_limit(120s)
+  tab = open_phone()
+  tab.focus(helpers.scrap(1))
+  tape = play_from(tab, 25)
+  tape.wait_for(33)
+  expect not is_in_sight(tab, helpers.scrap(1))
+  if each(false, true) { tab.click("Slide right") } else { tab.press("r") }
+  tape.wait_for(35)
+  expect is_in_sight(tab, helpers.scrap(1))
+}
+
+test "a hint that scrolls the mat to its stretch stops it following" {
+  set_time_limit(120s)
+  tab = open_phone()
+  click_times(tab, "Hint", 14)
+  tape = play_from(tab, 37)
+  tape.wait_for(38)
+  tab.click("Hint")
+  tape.wait_for(48)
+  expect is_in_sight(tab, css(".stretch"))
+}
+
+test "a tool whose scrap is in sight already leaves the mat following" {
+  set_time_limit(120s)
+  tab = open_phone()
+  tape = play_from(tab, 25)
+  tape.wait_for(30)
+  tab.click("Slide right")
+  expect tape.jumps(31, 33) == [(32, 32, 62)]
 }

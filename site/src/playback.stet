@@ -1,5 +1,6 @@
 // What's playing, and the marks that the tape has earned by being played.
 import widgets/toasts
+import ./following
 import ./program { Cue, Program }
 import ./scrap { Frame }
 import ./session
@@ -24,6 +25,7 @@ fn mark_at(at: Int) -> Verdict? {
 
 pub fn play(chosen: Program) {
   session.dismiss_hint()
+  if chosen is :tape(_) { following.start() }
   perform(chosen)
 }
 

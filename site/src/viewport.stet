@@ -28,12 +28,13 @@ pub action show_stretch(stretch: Stretch, tape_length: Int) {
 }
 
 pub fn jump_to_beat(at: Int, tape_length: Int) {
-  bench = element(".bench")
   track = box_of(".tape .track")
-  home = in_parts(track.left + bench.scroll_left)
+  home = in_parts(track.left + mat_scroll())
   across = jump_for(beats_of(track, at, at + 1, tape_length), beside_names(), home)
-  if across != 0 { bench.scroll_by(across, 0) }
+  if across != 0 { element(".bench").scroll_by(across, 0) }
 }
+
+pub fn mat_scroll() -> F64 { element(".bench").scroll_left }
 
 fn beats_of(track: DOMRect, start: Int, end: Int, tape_length: Int) -> Extent {
   beat = track.width / F64(tape_length)
