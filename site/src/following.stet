@@ -18,7 +18,8 @@ pub fn stop_if_scrolled() {
 
 // This is a task of its own, so that the sound never waits for the page to be drawn.
 task follow_the_tape {
-  run while @is_following
+  // A jump would pull the lane under the pointer, and so move a scrap that's held.
+  run while @is_following and session.held is none
   restart on playback.sounding
 
   await next_draw()

@@ -141,13 +141,16 @@ test "Space starts a tape that's followed" {
   expect playing_from(tab, 1).jumps(1, 2) == [(1, 1, 31)]
 }
 
+// Pointing at the track itself would first scroll it into view, so this points at the whole page.
+fn point_along(tab: BrowserTab, track: Str, beats: F64) {
+  (whole, box) = (tab.bounding_box(css("main")), tab.bounding_box(track))
+  tab.point_at(css("main"), box.x + beats * beat_width(tab) - whole.x, box.y + 20.0 - whole.y)
+}
+
 test "a click on the tape starts one that's followed, even on a beat that only partly shows" {
   set_time_limit(120s)
   tab = open_phone()
-  (whole, track) = (tab.bounding_box(css("main")), tab.bounding_box(css(".tape .track")))
-
-  // Pointing at the tape itself would first scroll it into view.
-  tab.point_at(css("main"), track.x + 31.2 * beat_width(tab) - whole.x, track.y + 20.0 - whole.y)
+  point_along(tab, css(".tape .track"), 31.2)
   tab.pointer_down()
   tab.pointer_up()
   expect playing_from(tab, 32).jumps(32, 33) == [(32, 32, 62)]
@@ -267,4 +270,24 @@ test "a tool whose scrap is in sight already leaves the mat following" {
   tape.wait_for(30)
   tab.click("Slide right")
   expect tape.jumps(31, 33) == [(32, 32, 62)]
+}
+
+test "following waits while a scrap is held, and catches up when it's let go or put back" {
+  set_time_limit(120s)
+  tab = open_phone()
+  tape = play_from(tab, 25)
+  point_along(tab, css("#track-0"), 8.0)
+  tab.pointer_down()
+  point_along(tab, css("#track-0"), 9.0)
+  tape.wait_for(33)
+  expect helpers.span(tab, 1) == "beats 2 to 17" and showing(tab) == (1, 31)
+
+  point_along(tab, css("#track-0"), 10.0)
+  is_put_back = each(false, true)
+  if is_put_back { tab.press("escape") }
+  tab.pointer_up()
+  expect helpers.span(tab, 1) == if is_put_back { "beats 1 to 16" } else { "beats 3 to 18" }
+  expect showing(tab) == (33, 63)
+  tape.wait_for(64)
+  expect showing(tab) == (34, 64)
 }
