@@ -291,3 +291,23 @@ test "following waits while a scrap is held, and catches up when it's let go or 
   tape.wait_for(64)
   expect showing(tab) == (34, 64)
 }
+
+test "the mat goes on following as the window is resized, and jumps at once if that hides the beat" {
+  set_time_limit(120s)
+  tab = open_phone()
+  tape = play_from(tab, 25)
+  tape.wait_for(33)
+
+  // The browser scrolls the mat back for the first of these.
+  for (width, expected) in [(535, (15, 64)), (800, (1, 64)), (295, (33, 53))] {
+    tab.resize(width, 800)
+    expect showing(tab) == expected
+  }
+
+  tape.wait_for(52)
+  expect tape.jumps(53, 55) == [(54, 44, 64)]
+  scroll_mat(tab, -200.0)
+  tab.resize(phone_width, 800)
+  tape.wait_for(57)
+  expect showing(tab) == (19, 50)
+}

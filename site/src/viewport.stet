@@ -29,12 +29,17 @@ pub action show_stretch(stretch: Stretch, tape_length: Int) {
 
 pub fn jump_to_beat(at: Int, tape_length: Int) {
   track = box_of(".tape .track")
-  home = in_parts(track.left + mat_scroll())
+  home = in_parts(track.left + mat_position().scroll)
   across = jump_for(beats_of(track, at, at + 1, tape_length), beside_names(), home)
   if across != 0 { element(".bench").scroll_by(across, 0) }
 }
 
-pub fn mat_scroll() -> F64 { element(".bench").scroll_left }
+// How far the mat is scrolled, and how much of its width shows.
+pub data MatPosition { scroll: F64, width: F64 }
+
+pub fn mat_position() -> MatPosition {
+  MatPosition { scroll: element(".bench").scroll_left, width: box_of(".bench").width }
+}
 
 fn beats_of(track: DOMRect, start: Int, end: Int, tape_length: Int) -> Extent {
   beat = track.width / F64(tape_length)
