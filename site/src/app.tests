@@ -135,3 +135,28 @@ test "on a phone, the card has room for a finished tape's words and buttons, so 
   expect tab.has_text(css("#card p"), "2 over par. It can be done in 3. You had 6 hints.")
   expect tab.is_visible("Keep a copy") and tab.bounding_box(css(".top")).height == before
 }
+
+test "the star is beside the song's number, clear of it and the arrow, and shifts neither" {
+  set_time_limit(120s)
+  tab = on_a_phone(each(false, true))
+  tab.resize(each(375, 390, 1280), 800)
+  parts = css(".intro .stepper button, .number > :first-child")
+  before = tab.bounding_boxes(parts)
+  helpers.click_times(tab, "Hint", 6)
+  after = tab.bounding_boxes(parts)
+  expect after.map(box => (box.x, box.width)) == before.map(box => (box.x, box.width))
+
+  [_, number, next] = after else panic("the number is between two arrows")
+  star = tab.bounding_box(css(".star"))
+  expect number.x + number.width < star.x and star.x + star.width < next.x
+  expect number.y <= star.y and star.y + star.height <= number.y + number.height
+}
+
+test "with room for a star, the lengths and the longest number share a line on a narrow phone" {
+  tab = on_a_phone(true)
+  tab.resize(375, 800)
+  tab.store(:local, "shelf", `{"numbers": [["jingle", 999]]}`)
+  tab.reload()
+  expect tab.is_visible("Song 999")
+  expect tab.bounding_box("Next song").y == tab.bounding_box(css(".segmented")).y
+}
