@@ -11,8 +11,8 @@ const contentTypes = { ".html": "text/html", ".js": "text/javascript", ".css": "
 
 // `prelude` is a script to run before the page's own. `work` is given a function that calls a
 // function in the page, with some arguments, and returns its result. It's also given `crash`, which
-// kills the browser and opens the page again, and `mouse`, which sends a mouse event as the system
-// would.
+// kills the browser and opens the page again, `mouse`, which sends a mouse event as the system
+// would, and `resize`, which sets the window's size.
 export async function withPage(site, prelude, work) {
   const server = await serve(site)
   const profile = await mkdtemp(join(tmpdir(), "splice-"))
@@ -37,9 +37,13 @@ export async function withPage(site, prelude, work) {
   }
 
   const inPage = (task, ...args) => evaluate(tab, `(${task})(...${JSON.stringify(args)})`)
+  const mouse = event => tab("Input.dispatchMouseEvent", event)
+  const resize = (width, height) =>
+    tab("Emulation.setDeviceMetricsOverride", { width, height, deviceScaleFactor: 1, mobile: false })
+
   try {
     await start()
-    await work(inPage, { crash, mouse: event => tab("Input.dispatchMouseEvent", event) })
+    await work(inPage, { crash, mouse, resize })
   } finally {
     // Chromium may go before it has answered.
     await Promise.allSettled([send("Browser.close"), closed])
