@@ -31,9 +31,10 @@ would take back the first.
 A click on the tape starts it at any beat. The keyboard starts it at a bar, by the ruler's buttons.
 
 Sound is made 0.2 seconds ahead, so a move is heard quickly. On a slow machine Compare can have gaps:
-with Chromium slowed sixfold they're up to 60 ms, though the tape has none. A hint on a finished tape
-takes 10 to 20 ms. Pressed at the worst moment, on the hardest tapes that were found, it left no gap with
-Chromium slowed fourfold, and one of up to 110 ms at sixfold.
+with Chromium slowed sixfold they're up to 60 ms. A finished Extended then has some too, of up to 100 ms,
+which don't come from following it. A hint on a finished tape takes 10 to 20 ms. Pressed at the
+worst moment, on the hardest tapes that were found, it left no gap with Chromium slowed fourfold, and one
+of up to 110 ms at sixfold.
 
 The tools work on the selected scrap. Up and Down choose another. Tab and Shift+Tab never do, and among
 the scraps they stop only at that one.
@@ -130,6 +131,9 @@ those that tie.
 - **The scroll that's worked out for a scrap is the shortest that shows all of it,** in whole pixels,
   and is nothing if it shows already. If none would, it puts the chosen end at the edge (sight.stet).
   Measuring the page, choosing the end, and when to scroll are only tested.
+- **The jump that's worked out for a beat is nothing if it shows whole,** and otherwise puts it within a
+  pixel of where beat 1 lies. In a window with room for a beat there, it then shows, even if the mat's
+  end cuts the jump short (sight.stet). Measuring the page, and when the mat follows, are only tested.
 
 The proofs are about calls that return. They don't rule out a panic, except in restoring saved places.
 The prover warns of overflow at beats near 2^63, but no tape has more than 64. Wherever it isn't proved
@@ -164,6 +168,10 @@ or making cues into sound.
   (test/lost-release.mjs).
 - That each key, tool and hint leaves its scrap in sight, and that the view moves no further than that,
   and not at all for a drag. Moving it leaves the scraps, the sound and Undo alone.
+- That the mat follows the tape however it's started, shows each beat as it begins, and leaves the page,
+  the sound, Undo and what's saved alone. What stops it following, and what a drag or a resize does.
+  A page test's window has no scroll bars, so test/follow.mjs plays an Extended in one that has.
+- That the star is clear of the song's number and the arrow, and moves neither.
 - That at 390 by 800, with or without a touch screen, the first screen has the tape and four whole lanes,
   even with Fewest and a star.
 - Which saved places suit a scrap, at each limit of `Place.fits`.
@@ -182,7 +190,7 @@ It's all in site/src, but for the scripts that drive Chromium themselves, which 
 | The rules | scrap, tape, level, takes, puzzle, program, hold, hint, advice, shelf, sight |
 | The tightest cut | plan, fewest, recut, rearrange |
 | Sound | band, announcer, synth, wav, speaker |
-| State | session, playback, keys, viewport |
+| State | session, playback, following, keys, viewport |
 | Views | app, bench, lane, strip, sketch, tools, cassette, card, picker, help |
 
 A song comes from its level and number, so a change to the composer or the dealer changes the songs
