@@ -46,7 +46,9 @@ fn beats_of(track: DOMRect, start: Int, end: Int, tape_length: Int) -> Extent {
   extent(track.left + beat * F64(start), track.left + beat * F64(end))
 }
 
-fn beside_names() -> Extent { extent(box_of(".tape .margin").right, box_of(".bench").right) }
+fn beside_names() -> Extent {
+  extent(box_of(".tape .margin").right, box_of(".bench").right)
+}
 
 fn scroll_to(wide: Extent, tall: Extent, favors_end: Bool) {
   above_tools = extent(0.0, box_of(".tools").top)
