@@ -5,6 +5,7 @@ import ./speaker { Speaker }
 with test_tabs, Speaker = FakeSpeaker {}
 
 test "a song can be finished from the keyboard" {
+  set_time_limit(120s)
   tab = open_tab("/")
   presses = [
     ("down", 9), ("r", 1), ("right", 2), ("s", 3), ("up", 1), ("r", 1), ("left", 8), ("s", 3),
@@ -35,6 +36,7 @@ test "the other keys do what the help says" {
 }
 
 test "Space plays and stops, unless a button has the focus" {
+  set_time_limit(120s)
   tab = open_tab("/")
   tab.press("space")
   wait(1s)

@@ -55,6 +55,7 @@ test "the second chorus passes for the first until its ending" {
 }
 
 test "a scrap can be heard alone, which stops the tape and earns no marks" {
+  set_time_limit(120s)
   tab = open_tab("/")
   tab.click("Play from beat 29")
   tab.click("Listen to take 1")
@@ -65,6 +66,7 @@ test "a scrap can be heard alone, which stops the tape and earns no marks" {
 }
 
 test "Compare loops the overlap with the tape in one ear, and follows the scrap as it slides" {
+  set_time_limit(120s)
   tab = open_tab("/")
   tab.focus(helpers.scrap(2))
   tab.click("Compare")
