@@ -96,51 +96,57 @@ those that tie.
 
 ### Proved
 
+The proofs cover how the page works these things out. None covers reading your clicks and keys, keeping
+track of the game, drawing, measuring the window, the browser's storage, or making the sound and the WAV
+file. Those are only tested.
+
 - **Every beat of the song survives clean on at least one scrap,** and some arrangement of the scraps
   finishes the tape (puzzle.stet).
-- **Cuts fall on whole beats,** since a position is an integer. Sliding only moves a scrap's beats, and
-  turning mirrors them. Trimming only takes them off an end, and leaves at least one. Pulling that end
-  out brings the same beats back. Laying or lifting a scrap leaves its place alone (scrap.stet). A drag
-  of some beats moves just the part that's held, by that many or as far as there's room for
-  (hold.stet).
-- **Playback uses exactly the scraps as arranged** (program.stet, tape.stet).
-  - The tape cues every beat in turn, to its end. It's blank only where no scrap lies, and otherwise
+- **Cuts fall on whole beats, and no move changes what's recorded on a scrap** (scrap.stet, hold.stet).
+  - Sliding only moves a scrap's beats, and turning mirrors them.
+  - Trimming only takes beats off an end, and leaves at least one. Pulling that end out brings the same
+    beats back.
+  - Putting a scrap on or off the tape doesn't move it.
+  - A drag moves just the part that's held, as far as it's pulled or as far as there's room for.
+- **Playback uses exactly the scraps as arranged.** What's proved is which beat comes next, and which
+  scrap each ear gets (program.stet, tape.stet).
+  - The tape plays every beat in turn, to its end. It's blank only where no scrap lies, and otherwise
     has the one scrap that's on top.
-  - Listen cues each kept beat of its scrap in turn, in both ears, and then stops.
+  - Listen plays each kept beat of its scrap in turn, in both ears, and then stops.
   - Compare has its scrap in the right ear, and in the left what the tape would play without it. It
     loops in order over the beats that they share, or over the whole scrap if they share none.
 - **A passage is accepted wherever its notes are right.** A beat is right exactly when it runs
-  forward, has no chatter and has the song's list of notes, whichever take or chorus it came from. The
-  tape is finished exactly when every beat is right (tape.stet), and until then there's a hint
-  (hint.stet).
-- **Only a finished tape can be kept as a file,** and each of the beats that it gives is right
+  forward, has no chatter and has the song's notes, whichever take or chorus it came from. The tape is
+  finished exactly when every beat is right (tape.stet).
+- **An unfinished tape always has a hint** (hint.stet). That the hint helps is only tested.
+- **Only a finished tape can be kept as a file,** and every beat that's chosen for the file is right
   (tape.stet).
 - **The score is the number of splices,** and only a finished tape has one. A splice is counted at
-  each beat where one scrap takes over from another, and nowhere else, so the sound can't jump without
-  one. Par is counted in the same way (tape.stet, puzzle.stet).
+  each beat where one scrap takes over from another, and nowhere else, so a finished tape can't jump
+  without one. Par is counted in the same way (tape.stet, puzzle.stet).
 - **No finished tape has fewer splices than Fewest,** wherever its scraps lie (fewest.stet, plan.stet).
-  That some tape reaches it is checked on every call, by laying that tape out and scoring it.
-- **A hint misses no recut** (recut.stet). It finds a stretch on any finished tape that another can beat.
-  No shorter stretch has a recut, nor an earlier one as short, and no recut of that stretch saves more
-  splices than the hint's. That the hint's recut leaves the tape finished, in fewer splices, and changes
-  no beat outside the stretch, is checked on every call. That it passes this check, and changes as few
-  scraps as it can, are only tested.
-- **Saved places bring the scraps back as they were left,** and places that don't suit the scraps are
-  ignored. Recording a score keeps the lower of that and the best so far. Neither a move nor a saved
-  game changes what's on a scrap (scrap.stet, shelf.stet).
-- **The scroll that's worked out for a scrap is the shortest that shows all of it,** in whole pixels,
-  and is nothing if it shows already. If none would, it puts the chosen end at the edge (sight.stet).
-  Measuring the page, choosing the end, and when to scroll are only tested.
-- **The jump that's worked out for a beat is nothing if it shows whole,** and otherwise puts it within a
-  pixel of where beat 1 lies. In a window with room for a beat there, it then shows, even if the mat's
-  end cuts the jump short (sight.stet). Measuring the page, and when the mat follows, are only tested.
+  That some tape reaches Fewest is checked on every call.
+- **A hint misses no recut** (recut.stet). If a finished tape can be beaten, a hint marks a stretch. No
+  shorter stretch has a recut, nor an earlier one as short, and no recut of it saves more splices than
+  the hint's.
+  - That the marked stretch does have a recut is only tested. So is changing as few scraps as it can.
+  - That the hint's recut leaves the tape finished, in fewer splices, and changes no beat outside the
+    stretch, is checked on every call.
+- **Saved work puts the scraps back as they were left,** and can't change what's recorded on them. If
+  any saved place doesn't fit its scrap, they all go back to where they began. Best is the lower of the
+  latest score and the Best before it (shelf.stet).
+- **To show a scrap, the view moves no further than it has to,** and not at all if the scrap shows
+  already. One that's too wide has one end put at the edge. The distance is proved (sight.stet).
+  Choosing the end, and when to move, are only tested.
+- **The mat keeps still while the sounding beat shows whole,** and otherwise jumps to put it within a
+  pixel of where beat 1 lies. If the window has room for a beat there, it then shows, even if the mat's
+  end cuts the jump short. The distance is proved (sight.stet). When the mat follows is only tested.
 
-The proofs are about calls that return. They don't rule out a panic, except in restoring saved places.
-The prover warns of overflow at beats near 2^63, but no tape has more than 64. Wherever it isn't proved
-that a scrap fits its tape, or that a lane exists, that's checked at run time.
+"Checked on every call" means that the page tests its own answer, and stops with an error rather than use
+a wrong one. It also checks that a scrap exists and fits on its tape, wherever that isn't proved. Only tests
+show that these checks pass: except in restoring saved work, the proofs don't rule out an error.
 
-The proofs stop at those functions. None covers the page's state, what it draws, the browser's storage,
-or making cues into sound.
+The prover warns of overflow at beats near 2^63, but no tape has more than 64.
 
 ### Only tested
 
