@@ -1,5 +1,78 @@
 # Reviews
 
+## 2027-01-08, second review, at 82137f4
+
+This one looked where the review below didn't. It found three bugs, and none loses work. That review's
+two are still open, since no code has changed. Each case starts with nothing saved, and is at 1280 by
+800 unless it says otherwise.
+
+### Bugs, worst first
+
+**1. Keep a copy breaks the finished song as it plays.**
+
+- Input: Extended 1. Take 14 hints, so that the tape starts playing and the card offers Keep a copy.
+  Press that while the tape plays.
+- Right answer: the song plays on unbroken. SPEC.md has the finished tape play from beginning to end, and
+  README.md says that the speaker is sent its samples "with no gaps", but on a slow machine. The button
+  appears just as the song starts, so this is when it'll be pressed.
+- What happened: the song fell silent, and then went on late. That was so in all 13 tries, with Chromium
+  at full speed. The gaps were 0.1 to 1.1 seconds, and most were over 0.4. Single 1 had gaps of up to 0.7
+  seconds and Jingle 1 of up to 0.25, though not every time. A release build has them too.
+
+**2. Sliding a scrap during Listen skips its beats, repeats them or cuts it off.**
+
+- Input: Jingle 1. Press "Listen to take 5", whose scrap has 13 beats. After about three of them, quickly
+  drag it 5 beats left. The Left key does the same.
+- Right answer: its 13 beats, in order. README.md says, as proved, "Listen plays each kept beat of its
+  scrap in turn, in both ears, and then stops", and a slide doesn't change which beats are kept.
+- What happened: it played the scrap's beats 1 2 3 4 10 11 12 13. Dragged 12 beats left, it played 1 2 3 4
+  and stopped. Dragged 6 right, it played 1 2 3 4 1 1 2 3 and on to 13. So the player hears a jump that
+  isn't on the scrap, in a game that's played by ear.
+
+**3. Next song and Undo move out from under the pointer.** This is like bug 2 below, but with other
+buttons and widths. Here the stray presses did nothing.
+
+- Input: at 360 by 800 with a touch screen, tap the middle of Next song 12 times without moving the
+  finger. Or at 1024 by 768, finish Jingle 1 with six hints, and click the middle of Undo three times
+  without moving the mouse.
+- Right answer: Song 13, and three hints undone, as at wider sizes. Both buttons are used by pressing
+  them over and over.
+- What happened: at Song 10 the arrows dropped to a new row, at the left, and the last three taps hit
+  nothing. The first Undo brought back the Hint button, which sent Undo to a second row, and the other two
+  clicks hit nothing. In a window 800 high, Undo moved at widths from 984 to 1044, with this machine's fonts.
+
+### For the owner to decide
+
+- **Should Space play the tape after a button was clicked?** How to play lists it as "Play the tape, or
+  stop", but it presses the last button that was clicked, even after other keys have moved scraps. Click
+  Next song, slide a scrap with Right, and press Space: another song opens, which clears Undo. After Start
+  over it starts over again, and after Hint it takes another hint. The code does this on purpose, and
+  neither How to play nor README.md says so.
+- **Should a held note count as the same note?** In Jingle 132, slide take 1 four beats right and play the
+  tape. Beat 11 is marked "wrong notes", though its samples are the song's but for the last 25 ms, where
+  one note fades and the other is held. 65 songs have two beats that differ only in how a note runs over
+  the beat's edge.
+- **Should the page work in high contrast?** With forced colors on a dark theme, the scraps are dark brown
+  on black and can hardly be seen. The splices and the grips can't be seen at all.
+- **Should it work at 400% zoom?** That leaves 320 by 200, and the tools cover all but the top 20 pixels,
+  so no scrap can be in sight.
+
+### Tried, with no bug found
+
+This was the built page in headless Chromium, in real time. Gaps were measured from the times at which
+beats were given to the speaker. No real phone or sound card was used.
+
+- Saved work after Back to a cached page and after a frozen tab woke, each while another tab had made
+  moves, and after three crashes in a row. With storage blocked, the page says so and plays on.
+- A shelf with work on all 2,997 songs. A move took about 60 ms, and left no gap in the sound.
+- 2,500 random keys, buttons and drags, including changing songs in the middle of a drag or a sound. There
+  was no error, and each of 25 reloads found the scraps as they were left.
+- A whole Extended in a background tab, a browser with no sound, and real downloads of three WAV files.
+  No beat of 60 Extendeds clips, with or without chatter.
+- The keys while How to play is open, with Caps Lock and on a Russian layout. Redo outlasts a click on a
+  scrap and a slide that goes nowhere.
+- No sentence of advice moves the mat, at 12 widths. At 390 by 800, four lanes still show at Song 999.
+
 ## 2027-01-08, at 77fb632
 
 Two bugs were found, both small. Neither loses work, and Undo takes back the wrong move. Sizes are the
