@@ -9,9 +9,11 @@
 //   5     19..32      20, 21         17, backward
 //
 // Its choruses start at beats 4 and 20, and are alike for six beats.
+import json
 import test_tabs { BrowserTab, css, open_tab, role }
 import ./puzzle { deal }
 import ./scrap { Frame }
+import ./shelf { Shelf }
 import ./speaker { Speaker }
 import ./synth
 
@@ -68,6 +70,18 @@ pub fn verdict(tab: BrowserTab) -> Text {
 }
 
 pub fn has_star(tab: BrowserTab) -> Bool { tab.is_visible(role(:img, "Tightest cut")) }
+
+pub fn stored_shelf(tab: BrowserTab) -> Shelf {
+  json.decode<Shelf>(tab.stored(:unsent, "shelf") else `{}`)
+}
+
+pub fn tab_to(tab: BrowserTab, target: Str) {
+  for _ in 0..40 {
+    if not tab.is_focused(target) { tab.press("tab") }
+  }
+
+  expect tab.is_focused(target)
+}
 
 pub fn click_times(tab: BrowserTab, target: Str, times: Int) {
   for _ in 0..times { tab.click(target) }

@@ -1,5 +1,5 @@
 import test_tabs { BrowserTab, css, open_tab, wait }
-import ./helpers { FakeSpeaker, scrap, sound, span }
+import ./helpers { FakeSpeaker, scrap, sound, span, stored_shelf, tab_to }
 import ./speaker { Speaker }
 
 with test_tabs, Speaker = FakeSpeaker {}
@@ -44,6 +44,40 @@ test "Space plays and stops, unless a button has the focus" {
   tab.press("space")
   tab.press_in("Slide right", "space")
   expect tab.is_visible("Play tape") and span(tab, 1) == "beats 2 to 13"
+}
+
+test "after a click on Next song, Start over or Hint, Space plays the tape and then stops it" {
+  set_time_limit(120s)
+  tab = open_tab("/")
+  (button, song, number, beats, hints) = each(
+    ("Next song", 2, 1, "beats 2 to 13", 0),
+    ("Start over", 1, 1, "beats 2 to 13", 0),
+    ("Hint", 1, 4, "beats 5 to 19", 1),
+  )
+
+  tab.click(button)
+  tab.press("right")
+  tab.press("space")
+  expect tab.is_visible("Song {song}") and span(tab, number) == beats
+  expect stored_shelf(tab).work_on(:jingle, 1).hints_used == hints
+  wait(200ms)
+  expect tab.is_visible("Stop")
+  expect tab.attribute(css(".playhead"), "style")?.contains("left: 0%") == true
+  tab.press("space")
+  expect tab.is_visible("Play tape")
+}
+
+test "Space leaves a tick box that was clicked, and presses a button that Tab then reaches" {
+  set_time_limit(120s)
+  tab = open_tab("/")
+  tab.click("Take 2 is on the tape")
+  tab.press("space")
+  expect tab.is_visible("Stop") and tab.is_checked("Take 2 is on the tape")
+  tab.press("space")
+  tab_to(tab, "Turn around")
+  tab.press("space")
+  expect stored_shelf(tab).work_on(:jingle, 1).places[1].is_backward
+  expect tab.is_visible("Play tape") and Speaker.reset.calls.size == 2
 }
 
 test "the tape goes on playing while Space is held" {

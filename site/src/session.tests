@@ -2,7 +2,7 @@
 // scraps by the proved rules, so this tests only the code between those and the controls.
 import json
 import test_tabs { BrowserTab, css, open_tab }
-import ./helpers { FakeSpeaker }
+import ./helpers { FakeSpeaker, stored_shelf }
 import ./speaker { Speaker }
 
 with test_tabs, Speaker = FakeSpeaker {}
@@ -63,10 +63,6 @@ fn Model.follow(edit self, step: Step) {
   @at += 1
   @versions.truncate(@at)
   @versions.push(next)
-}
-
-fn stored_shelf(tab: BrowserTab) -> Shelf {
-  json.decode<Shelf>(tab.stored(:unsent, "shelf") else `{}`)
 }
 
 fn perform(tab: BrowserTab, step: Step) {

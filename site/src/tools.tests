@@ -1,6 +1,6 @@
 import json
-import test_tabs { BrowserTab, css, open_tab }
-import ./helpers { click_times, open_at_size, scrap, span }
+import test_tabs { css, open_tab }
+import ./helpers { click_times, open_at_size, scrap, span, tab_to }
 import ./shelf { Shelf }
 
 with test_tabs
@@ -43,14 +43,6 @@ test "a scrap's checkbox puts it on the tape and takes it off" {
   expect tab.count(css(".splice")) == 1
   tab.click("Take 2 is on the tape")
   expect tab.count(css(".splice")) == 0
-}
-
-fn tab_to(tab: BrowserTab, target: Str) {
-  for _ in 0..40 {
-    if not tab.is_focused(target) { tab.press("tab") }
-  }
-
-  expect tab.is_focused(target)
 }
 
 test "a tool that's reached by Tab works on the scrap that was chosen" {
