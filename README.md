@@ -28,6 +28,10 @@ lengths, and the browser saves your work on each. Hints are counted but cost not
 lets you play by eye, and **How to play** lists the keys. A held key repeats, unless a second press
 would take back the first.
 
+After any click or tap, **Space** plays the tape or stops the sound, and does nothing else. A button or
+tick box that you then reach by Tab takes Space instead, until the next click or tap. Enter presses the
+button that has the focus, however it got there. While How to play is open, the keys work only on that.
+
 A click on the tape starts it at any beat. The keyboard starts it at a bar, by the ruler's buttons.
 
 Sound is made 0.2 seconds ahead, so a move is heard quickly. On a slow machine Compare can have gaps:

@@ -15,7 +15,12 @@ with Speaker = WebAudio {}
 live shows_notes = storage.slot("shows_notes", false)
 
 view Page() {
-  <main class="dark" class.with-notes={@shows_notes.value} on.keydown={keys.press(event)}>
+  <main
+    class="dark"
+    class.with-notes={@shows_notes.value}
+    on.keydown={keys.press(event)}
+    on.keyup={keys.keep_space_from_clicked_control(event)}
+  >
     <header class="top">
       <div class="intro">
         <h1><span>"Splice"</span>" the Radio Song"</h1>

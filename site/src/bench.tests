@@ -180,6 +180,7 @@ test "when Start over moves several scraps, it shows the selected one" {
 
 test "a tick box or a Listen button shows the scrap that it selects" {
   tab = open_at_size("Extended", 390, 800)
+  tab.press("tab")
   tab.focus(each("Take 3a is on the tape", "Listen to take 3a"))
   before = view_of(tab)
   expect not is_in_sight(tab, scrap(5))

@@ -5,3 +5,4 @@ b { color: #f4b04f }
 .legend { margin-top: 4px; --gap: 2px 18px }
 .legend > span { display: flex; align-items: center; gap: 5px }
 .help :global(dl.shortcuts) { display: block; columns: 16rem; column-gap: 36px }
+p { margin: 14px 0 0 }

@@ -17,6 +17,9 @@ pub view Help() {
       </div>
       <Steps/>
       <shortcuts.Sheet commands={keys.commands}/>
+      <p>
+        "After any click or tap, Space plays the tape or stops the sound, and does nothing else. A button or tick box that you then reach by Tab takes Space instead."
+      </p>
     </dialog.Dialog>
   }
 }
