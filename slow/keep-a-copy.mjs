@@ -1,0 +1,90 @@
+#!/usr/bin/env node
+// Keeps a copy of a finished Extended as it plays, in real time, and looks for a gap in the sound.
+// A busy machine can leave gaps of its own, so run this by itself:
+//
+//   stet build && SITE=site/tmp/site slow/keep-a-copy.mjs
+import assert from "node:assert/strict"
+import { withPage } from "../test/chromium.mjs"
+
+// The file that earlier releases made.
+const song = {
+  name: "Rooftop Telephone.wav",
+  size: 2_275_500,
+  sha256: "1bb8270eea5f84270b7cbad883f042ec26175091c62ee49f8496d47b99c3ac43",
+}
+
+await withPage(process.env.SITE, `(${watch})()`, async (inPage, { mouse }) => {
+  async function click(name) {
+    const at = await inPage(middleOf, name)
+    await mouse({ type: "mousePressed", ...at, button: "left", buttons: 1, clickCount: 1 })
+    await mouse({ type: "mouseReleased", ...at, button: "left", buttons: 0, clickCount: 1 })
+  }
+
+  await click("Extended")
+  for (let i = 0; i < 14; i++) await click("Hint")
+  await inPage(untilSent, 3)
+  await inPage(untilNearlyOutOfSound)
+  await click("Keep a copy")
+  assert.deepEqual(await inPage(filesWithin, 5000), [song])
+  await inPage(untilSent, 64)
+  assert.deepEqual(await inPage(gaps), [])
+  console.log("ok: the song plays on unbroken while it's copied")
+})
+
+// Notes when each beat really starts and ends, and keeps downloads off the disk.
+function watch() {
+  Object.assign(window, { beats: [], files: [] })
+  const start = AudioBufferSourceNode.prototype.start
+  AudioBufferSourceNode.prototype.start = function (due) {
+    const from = Math.max(due, this.context.currentTime)
+    beats.push({ from, to: from + this.buffer.duration, context: this.context })
+    start.call(this, due)
+  }
+
+  let contents
+  URL.createObjectURL = blob => {
+    contents = blob
+    return "blob:kept"
+  }
+
+  HTMLAnchorElement.prototype.click = function () {
+    files.push(new File([contents], this.download))
+  }
+}
+
+async function middleOf(name) {
+  for (;;) {
+    await new Promise(requestAnimationFrame)
+    const button = [...document.querySelectorAll("button")].find(it => it.textContent === name)
+    if (!button) continue
+    button.scrollIntoView({ block: "nearest", behavior: "instant" })
+    const box = button.getBoundingClientRect()
+    return { x: box.x + box.width / 2, y: box.y + box.height / 2 }
+  }
+}
+
+async function untilSent(count) {
+  while (beats.length < count) await new Promise(resolve => setTimeout(resolve, 50))
+}
+
+// This is the worst moment for the page to be busy, just before it makes the next beat.
+async function untilNearlyOutOfSound() {
+  const { to, context } = beats.at(-1)
+  await new Promise(resolve => setTimeout(resolve, 1000 * (to - context.currentTime - 0.28)))
+}
+
+async function filesWithin(ms) {
+  await new Promise(resolve => setTimeout(resolve, ms))
+  const described = files.splice(0).map(async file => {
+    const digest = new Uint8Array(await crypto.subtle.digest("SHA-256", await file.arrayBuffer()))
+    const sha256 = Array.from(digest, byte => byte.toString(16).padStart(2, "0")).join("")
+    return { name: file.name, size: file.size, sha256 }
+  })
+
+  return Promise.all(described)
+}
+
+function gaps() {
+  const silences = beats.slice(1).map((beat, i) => ({ after: i + 1, seconds: beat.from - beats[i].to }))
+  return silences.filter(silence => Math.abs(silence.seconds) > 0.0001)
+}
