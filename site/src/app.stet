@@ -1,15 +1,23 @@
 import storage
 import widgets/toasts
+import worker
 import ./bench { Bench }
 import ./card { Card }
 import ./cassette { Cassette }
 import ./help { Help }
 import ./keys
 import ./picker { Picker }
+import ./playback
 import ./speaker { Speaker, WebAudio }
+import ./synth
 import ./tools { Tools }
+import ./wav
 
 with Speaker = WebAudio {}
+
+// The page's thread has to be free to feed the speaker, so it makes only the beat that's due.
+claim never uses synth.sound_of except [playback.send, worker.run]
+claim never uses wav.encode except [worker.run]
 
 // With the melody drawn on each scrap, the game can be played by eye.
 live shows_notes = storage.slot("shows_notes", false)
