@@ -40,6 +40,10 @@ which don't come from following it. A hint on a finished tape takes 10 to 20 ms.
 worst moment, on the hardest tapes that were found, it left no gap with Chromium slowed fourfold, and one
 of up to 110 ms at sixfold.
 
+**Keep a copy** never changes what you hear. The file is the song that was finished at the press, whatever
+you do next on the page, and arrives a second or two later. A worker makes it. If that can't be fetched,
+as when you've gone offline, the page makes it a beat at a time.
+
 The tools work on the selected scrap. Up and Down choose another. Tab and Shift+Tab never do, and among
 the scraps they stop only at that one.
 
@@ -171,6 +175,10 @@ The prover warns of overflow at beats near 2^63, but no tape has more than 64.
   samples for a finished tape, Compare, Listen, Stop and a page that falls behind, all on Jingle 1.
   Chromium renders that sound into memory, on the test's clock, so no test uses a sound card, real time
   or a browser's own rules about when sound may start.
+- That Space only plays or stops after a click or a tap on any control, and presses one that Tab reaches.
+- That a copy is the song that was finished at the press, and is the same offline (test/offline.mjs).
+  That it leaves no gap in an Extended is tested in real time by slow/keep-a-copy.mjs, which is run by
+  hand. The compiler checks that only playback and keepsake.stet synthesize any sound (app.stet).
 - Undo, Redo, Start over, the selection, Tab, saving and another tab's moves, against a plain model on
   generated steps.
 - That moves outlast a browser that's killed three seconds later (test/crash.mjs).
@@ -192,14 +200,14 @@ Nobody has yet judged the music by ear.
 
 ## The code
 
-It's all in site/src, but for the scripts that drive Chromium themselves, which are in test.
+It's all in site/src, but for the scripts that drive Chromium themselves, which are in test and slow.
 
 | For | Files |
 |-|-|
 | Composing | song, phrasebook, composer |
 | The rules | scrap, tape, level, takes, puzzle, program, hold, hint, advice, shelf, sight |
 | The tightest cut | plan, fewest, recut, rearrange |
-| Sound | band, announcer, synth, wav, speaker |
+| Sound | band, announcer, synth, wav, speaker, keepsake |
 | State | session, playback, following, keys, viewport |
 | Views | app, bench, lane, strip, sketch, tools, cassette, card, picker, help |
 

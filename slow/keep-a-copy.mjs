@@ -13,23 +13,40 @@ const song = {
   sha256: "1bb8270eea5f84270b7cbad883f042ec26175091c62ee49f8496d47b99c3ac43",
 }
 
-await withPage(process.env.SITE, `(${watch})()`, async (inPage, { mouse }) => {
-  async function click(name) {
-    const at = await inPage(middleOf, name)
-    await mouse({ type: "mousePressed", ...at, button: "left", buttons: 1, clickCount: 1 })
-    await mouse({ type: "mouseReleased", ...at, button: "left", buttons: 0, clickCount: 1 })
+for (const isOffline of [false, true]) {
+  await keepCopy(isOffline, async inPage => {
+    assert.deepEqual(await inPage(filesWithin, 5000), [song])
+    await inPage(untilSent, 64)
+    assert.deepEqual(await inPage(gaps), [])
+  })
+
+  for (const next of ["Start over", "Another song"]) {
+    await keepCopy(isOffline, async (inPage, click) => {
+      await click(next)
+      assert.deepEqual(await inPage(filesWithin, 5000), [song])
+    })
   }
 
-  await click("Extended")
-  for (let i = 0; i < 14; i++) await click("Hint")
-  await inPage(untilSent, 3)
-  await inPage(untilNearlyOutOfSound)
-  await click("Keep a copy")
-  assert.deepEqual(await inPage(filesWithin, 5000), [song])
-  await inPage(untilSent, 64)
-  assert.deepEqual(await inPage(gaps), [])
-  console.log("ok: the song plays on unbroken while it's copied")
-})
+  console.log(`ok: the song is copied as it plays on unbroken, ${isOffline ? "offline" : "online"}`)
+}
+
+function keepCopy(isOffline, afterward) {
+  return withPage(process.env.SITE, `(${watch})()`, async (inPage, { mouse, goOffline }) => {
+    async function click(name) {
+      const at = await inPage(middleOf, name)
+      await mouse({ type: "mousePressed", ...at, button: "left", buttons: 1, clickCount: 1 })
+      await mouse({ type: "mouseReleased", ...at, button: "left", buttons: 0, clickCount: 1 })
+    }
+
+    await click("Extended")
+    if (isOffline) goOffline()
+    for (let i = 0; i < 14; i++) await click("Hint")
+    await inPage(untilSent, 3)
+    await inPage(untilNearlyOutOfSound)
+    await click("Keep a copy")
+    await afterward(inPage, click)
+  })
+}
 
 // Notes when each beat really starts and ends, and keeps downloads off the disk.
 function watch() {

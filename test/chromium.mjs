@@ -12,7 +12,7 @@ const contentTypes = { ".html": "text/html", ".js": "text/javascript", ".css": "
 // `prelude` is a script to run before the page's own. `work` is given a function that calls a
 // function in the page, with some arguments, and returns its result. It's also given `crash`, which
 // kills the browser and opens the page again, `mouse`, which sends a mouse event as the system
-// would, and `resize`, which sets the window's size.
+// would, `resize`, which sets the window's size, and `goOffline`, which stops the server.
 export async function withPage(site, prelude, work) {
   const server = await serve(site)
   const profile = await mkdtemp(join(tmpdir(), "splice-"))
@@ -36,6 +36,11 @@ export async function withPage(site, prelude, work) {
     await start()
   }
 
+  function goOffline() {
+    server.close()
+    server.closeAllConnections()
+  }
+
   const inPage = (task, ...args) => evaluate(tab, `(${task})(...${JSON.stringify(args)})`)
   const mouse = event => tab("Input.dispatchMouseEvent", event)
   const resize = (width, height) =>
@@ -43,7 +48,7 @@ export async function withPage(site, prelude, work) {
 
   try {
     await start()
-    await work(inPage, { crash, mouse, resize })
+    await work(inPage, { crash, mouse, resize, goOffline })
   } finally {
     // Chromium may go before it has answered.
     await Promise.allSettled([send("Browser.close"), closed])

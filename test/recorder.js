@@ -9,7 +9,7 @@
   // Web Audio can pause only between blocks of 128 samples.
   const samplesPerStep = 5 * 128
 
-  let context, rendering, download
+  let context, rendering
   let isAwake = false
   let rendered = 0
   let clockMs = 0
@@ -37,8 +37,9 @@
   window.clearTimeout = id => timers.delete(id)
 
   // A download is kept here, and isn't written to the disk.
+  const download = Promise.withResolvers()
   URL.createObjectURL = file => {
-    download = file
+    download.resolve(file)
     return "blob:kept"
   }
 
@@ -111,7 +112,7 @@
       return { sampleRate: sound.sampleRate, ears: await Promise.all(ears.map(base64)) }
     },
 
-    downloaded: () => base64(download),
+    downloaded: () => download.promise.then(base64),
   }
 
   function base64(blob) {

@@ -1,10 +1,10 @@
 import storage
 import widgets/toasts
-import worker
 import ./bench { Bench }
 import ./card { Card }
 import ./cassette { Cassette }
 import ./help { Help }
+import ./keepsake
 import ./keys
 import ./picker { Picker }
 import ./playback
@@ -15,9 +15,11 @@ import ./wav
 
 with Speaker = WebAudio {}
 
-// The page's thread has to be free to feed the speaker, so it makes only the beat that's due.
-claim never uses synth.sound_of except [playback.send, worker.run]
-claim never uses wav.encode except [worker.run]
+// The page's thread has to be free to feed the speaker, so it makes sound only a beat at a time.
+claim never uses synth.sound_of
+  except [playback.send, keepsake.make_in_worker, keepsake.make_beat_by_beat]
+
+claim never uses wav.encode except [keepsake.make_in_worker]
 
 // With the melody drawn on each scrap, the game can be played by eye.
 live shows_notes = storage.slot("shows_notes", false)

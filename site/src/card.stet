@@ -1,13 +1,10 @@
 // The cassette's paper card, which keeps the score and says what to try next.
-import browser
 import icons { Icon }
 import ./advice { advice }
+import ./keepsake
 import ./picker
 import ./playback
 import ./session
-import ./synth
-import ./tape { CleanTape }
-import ./wav
 
 pub view Card() {
   <section class="inlay" id="card" class.finished={session.is_finished} aria-label="Score">
@@ -43,7 +40,7 @@ pub view Card() {
     </p>
     if session.clean_tape is some(clean) {
       <div class="row">
-        <button class="small" on.click={download(clean)}>
+        <button class="small" on.click={keepsake.download(clean)}>
           <Icon name={icons.download}/>"Keep a copy"
         </button>
         <button class="small" on.click={picker.skip_songs(1)}>
@@ -65,12 +62,6 @@ fn praise(splices: Int, par: Int) -> Text {
 }
 
 expect praise(1, 3) == "It took just 1 splice, which is 2 under par."
-
-fn download(clean: CleanTape) {
-  samples = clean.frames().flat_map(frame => synth.sound_of(clean.song, frame))
-  bytes = wav.encode(samples, synth.sample_rate)
-  Files.download(File([Uint8Array(bytes)], "{clean.song.title}.wav", type: "audio/wav"))
-}
 
 task celebrate {
   restart on session.times_finished

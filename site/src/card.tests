@@ -5,6 +5,7 @@ import ./helpers {
 }
 import ./keys { Shortcut }
 import ./speaker { Speaker }
+import ./wav
 
 with test_tabs, Speaker = FakeSpeaker {}
 
@@ -39,6 +40,7 @@ test "a finished tape can be spoiled, and finished again with more splices" {
 }
 
 fn expect_copy_of_song(tab: BrowserTab) {
+  wait(100ms)
   [file] = tab.downloads() else panic("there should be one file")
   expect file.name == "{jingle.title}.wav"
   expect file.body
@@ -49,6 +51,16 @@ test "the copy is a WAV file of the song" {
   tab = open_tab("/")
   finish(tab)
   tab.click("Keep a copy")
+  expect_copy_of_song(tab)
+}
+
+test "the copy is the song that was finished at the press, whatever is done next" {
+  set_time_limit(120s)
+  tab = open_tab("/")
+  click_times(tab, "Hint", 6)
+  tab.click("Keep a copy")
+  expect tab.downloads().is_empty()
+  tab.click(each("Start over", "Another song", "Extended"))
   expect_copy_of_song(tab)
 }
 

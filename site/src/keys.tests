@@ -168,6 +168,7 @@ test "after a click or a tap on any control, Space only plays or stops" {
     name = tab.name_of(css(":focus"))
     if is_by_touch { tab.tap(css(":focus")) } else { tab.click(css(":focus")) }
     if name == "How to play" { tab.press("escape") }
+    if name == "Keep a copy" { wait(100ms) }
     expect_space_only_plays_or_stops(tab)
     if name == "Start over" { return }
   }

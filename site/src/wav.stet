@@ -5,7 +5,13 @@ const header_size = 44
 const bytes_per_sample = 2
 
 pub fn encode(samples: [F32], sample_rate: Int) -> List<u8> {
-  data_size = samples.size * bytes_per_sample
+  var file = header(samples.size, sample_rate)
+  put_samples(edit file, samples)
+  file
+}
+
+pub fn header(sample_count: Int, sample_rate: Int) -> List<u8> {
+  data_size = sample_count * bytes_per_sample
   var file = List<u8>()
   file.extend("RIFF")
   file.put_le32(u32(header_size - 8 + data_size))
@@ -13,11 +19,13 @@ pub fn encode(samples: [F32], sample_rate: Int) -> List<u8> {
   put_format(edit file, sample_rate)
   file.extend("data")
   file.put_le32(u32(data_size))
+  file
+}
+
+pub fn put_samples(edit file: List<u8>, samples: [F32]) {
   for sample in samples {
     file.put_le16(u16.wrap((F64(sample) * 32_767.0).round().to_int_clamped(-32_767, 32_767)))
   }
-
-  file
 }
 
 fn put_format(edit file: List<u8>, sample_rate: Int) {
