@@ -1,4 +1,4 @@
-import test_tabs { css, open_tab, wait }
+import test_tabs { BrowserTab, css, open_tab, wait }
 import ./helpers { FakeSpeaker, click_times, jingle, sound }
 
 with test_tabs, Speaker = FakeSpeaker {}
@@ -118,4 +118,70 @@ test "a second press of Listen stops it" {
   click_times(tab, "Listen to take 2", 2)
   wait(2s)
   expect Speaker.play.calls.size == 1 and Speaker.reset.calls.size == 2
+}
+
+// Take 5 has 13 beats, lies at beats 18 to 30, and runs backward from the song's last beat.
+fn beat_of_take_5(number: Int) -> List<F32> {
+  beat = 32 - number
+  sound(beat, is_backward: true, chatter_of_take: if beat is 20 | 21 { 5 } else { none })
+}
+
+const one_beat = 1m / jingle.tempo
+
+// This returns early in the third beat.
+fn listen_to_take_5() -> BrowserTab {
+  tab = open_tab("/")
+  tab.click("Listen to take 5")
+  wait(one_beat * 2 + 150ms)
+  tab
+}
+
+// Waits for Listen to stop, and gives the beats of take 5 that it played, which have to follow on
+// with no gap. Any other sound is 0.
+fn heard_of_take_5(tab: BrowserTab) -> List<Int> {
+  wait(one_beat * 14)
+  expect tab.count(css(".running")) == 0
+  beats = List.filled_by(13, i => beat_of_take_5(i + 1))
+  sent = Speaker.play.calls.map(call => call.args)
+  for i, beat in sent {
+    expect (beat.at - sent[0].at - F64(i * beat.left.size) / 32_000.0).abs() < 0.00001
+  }
+
+  sent.map(beat => (beats.find(beat.left) else -1) + 1)
+}
+
+fn counting_to(last: Int) -> List<Int> { List.filled_by(last, i => i + 1) }
+
+fn point_at_beat(tab: BrowserTab, beat: Int) {
+  track = css("#track-4")
+  tab.point_at(track, tab.bounding_box(track).width * (F64(beat) - 0.5) / 32.0, 25.0)
+}
+
+test "Listen goes on with the scrap's next beat when that's dragged" {
+  set_time_limit(120s)
+  tab = listen_to_take_5()
+  beats = each(-5, -12, 2)
+  point_at_beat(tab, 24)
+  tab.pointer_down()
+  point_at_beat(tab, 24 + beats)
+  tab.pointer_up()
+  expect helpers.span(tab, 5) == "beats {18 + beats} to {30 + beats}"
+  expect heard_of_take_5(tab) == counting_to(13)
+}
+
+test "Listen goes on with the scrap's next beat when a key slides it, and Undo puts it back" {
+  set_time_limit(120s)
+  tab = listen_to_take_5()
+  tab.press("left")
+  wait(one_beat * 2)
+  tab.press("ctrl+z")
+  expect heard_of_take_5(tab) == counting_to(13)
+}
+
+test "Listen ends early if the scrap's end is trimmed, and plays on if its start is" {
+  set_time_limit(120s)
+  (key, times, last) = each(("d", 3, 10), ("s", 2, 13))
+  tab = listen_to_take_5()
+  for _ in 0..times { tab.press(key) }
+  expect heard_of_take_5(tab) == counting_to(last)
 }
