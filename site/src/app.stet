@@ -16,8 +16,11 @@ import ./wav
 with Speaker = WebAudio {}
 
 // The page's thread has to be free to feed the speaker, so it makes sound only a beat at a time.
-claim never uses synth.sound_of
-  except [playback.send, keepsake.make_in_worker, keepsake.make_beat_by_beat]
+claim never uses synth.sound_of except [
+  playback.send,
+  keepsake.make_in_worker,
+  keepsake.make_beat_by_beat,
+]
 
 claim never uses wav.encode except [keepsake.make_in_worker]
 

@@ -1,5 +1,7 @@
-import test_tabs { BrowserTab, css, open_tab, wait }
+import random
+import test_tabs { BrowserTab, becomes_true, css, open_tab, wait }
 import ./helpers { FakeSpeaker, click_times, jingle, sound }
+import ./puzzle { deal }
 
 with test_tabs, Speaker = FakeSpeaker {}
 
@@ -184,4 +186,61 @@ test "Listen ends early if the scrap's end is trimmed, and plays on if its start
   tab = listen_to_take_5()
   for _ in 0..times { tab.press(key) }
   expect heard_of_take_5(tab) == counting_to(last)
+}
+
+type Edit = key_slide | drag | canceled_drag | undone_slide | trim_start | trim_end | turn | lift
+
+// Makes an edit to take 5 on the page, and gives what that makes of a scrap that's never slid.
+fn make(tab: BrowserTab, change: Edit, unslid: scrap.Scrap, beats: Int) -> scrap.Scrap {
+  arrow = if beats < 0 { "left" } else { "right" }
+  match change {
+    :key_slide => tab.press(arrow)
+    :drag | :canceled_drag => {
+      box = tab.bounding_box(helpers.scrap(5))
+      tab.point_at(helpers.scrap(5), box.width / 2.0, 20.0)
+      tab.pointer_down()
+      tab.point_at(helpers.scrap(5), box.width / 2.0 + 30.0 * F64(beats), 20.0)
+      if change == :canceled_drag { tab.press("escape") }
+      tab.pointer_up()
+    }
+    :undone_slide => {
+      before = helpers.span(tab, 5)
+      tab.press(arrow)
+      if helpers.span(tab, 5) != before { tab.press("ctrl+z") }
+    }
+    :trim_start => tab.press("s")
+    :trim_end => tab.press("d")
+    :turn => tab.press("r")
+    :lift => tab.press("t")
+  }
+
+  match change {
+    :trim_start => unslid.after(:trim_start(unslid.place.start + 1))
+    :trim_end => unslid.after(:trim_end(unslid.place.end - 1))
+    :turn => unslid.after(:reverse)
+    else => unslid
+  }
+}
+
+test "whatever is done to a scrap during Listen, it sounds as if it had never been slid" {
+  set_time_limit(120s)
+  var dice = random.new(each(1..=12))
+  tab = open_tab("/")
+  tab.click("Listen to take 5")
+  var unslid = deal(:jingle, 1).scraps[4]
+  var at = unslid.place.start, beats_sent = 0
+  while at < unslid.place.end {
+    beats_sent += 1
+    expect becomes_true(1s, () => Speaker.play.calls.size == beats_sent)
+    expect Speaker.play.calls[beats_sent - 1].args.left
+      == synth.sound_of(jingle, unslid.frame_at(at))
+    for _ in 0..dice.below(4) {
+      unslid = make(tab, Edit.all[dice.below(Edit.all.size)], unslid, dice.below(25) - 12)
+    }
+
+    at = max(at + 1, unslid.place.start)
+  }
+
+  wait(2s)
+  expect Speaker.play.calls.size == beats_sent and tab.count(css(".running")) == 0
 }
