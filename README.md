@@ -34,6 +34,10 @@ button that has the focus, however it got there. While How to play is open, the 
 
 A click on the tape starts it at any beat. The keyboard starts it at a bar, by the ruler's buttons.
 
+However its scrap is slid, Listen goes on with that scrap's next beat, unless the slide finishes the tape,
+which then plays. After a trim or a turn, and after any move during the tape or Compare, the sound goes on
+from the tape's next beat.
+
 Sound is made 0.2 seconds ahead, so a move is heard quickly. On a slow machine Compare can have gaps:
 with Chromium slowed sixfold they're up to 60 ms. A finished Extended then has some too, of up to 100 ms,
 which don't come from following it. A hint on a finished tape takes 10 to 20 ms. Pressed at the
@@ -120,7 +124,10 @@ file. Those are only tested.
   scrap each ear gets (program.stet, tape.stet).
   - The tape plays every beat in turn, to its end. It's blank only where no scrap lies, and otherwise
     has the one scrap that's on top.
-  - Listen plays each kept beat of its scrap in turn, in both ears, and then stops.
+  - From its place in a scrap, Listen plays the next kept beat, in both ears, or stops if there's none.
+    A slide of any length leaves that place at the same beat of the scrap, and a trim or a turn leaves
+    it at the same beat of the tape. Each of those steps is proved by itself. That the page takes them
+    in turn, and so plays each kept beat once and in order, is only tested.
   - Compare has its scrap in the right ear, and in the left what the tape would play without it. It
     loops in order over the beats that they share, or over the whole scrap if they share none.
 - **A passage is accepted wherever its notes are right.** A beat is right exactly when it runs

@@ -1,7 +1,7 @@
 // What's playing, and the marks that the tape has earned by being played.
 import widgets/toasts
 import ./following
-import ./program { Cue, Program }
+import ./program { Bookmark, Cue, Program }
 import ./scrap { Frame }
 import ./session
 import ./speaker { Speaker }
@@ -13,6 +13,9 @@ const lead = 0.2
 
 pub var playing: Program? = none
 pub var sounding: Cue? = none
+
+// The beat that was last sent to the speaker.
+var bookmark: Bookmark? = none
 
 // A beat is judged only once it's been heard, so that a fit can't be found just by sliding.
 var heard = Set<(Int, Frame)>()
@@ -35,9 +38,11 @@ action perform(chosen: Program) {
   if not Speaker.reset() { toasts.show("This browser can't make sound.") }
   @playing = chosen
   @sounding = none
+  @bookmark = none
   var due = now() + lead / 2.0
   loop {
-    cue = chosen.cue_after(session.scraps, session.length, @sounding?.at) else break
+    cue = chosen.cue_after(session.scraps, session.length, @bookmark?.at) else break
+    @bookmark = Bookmark { at: cue.at, scraps: session.scraps }
     due = send(cue, due)
     await wait_until(due)
     @sounding = cue
@@ -49,6 +54,15 @@ action perform(chosen: Program) {
   await wait_until(due)
   @playing = none
   @sounding = none
+}
+
+// This takes each move by itself, since several trims and turns together can look like a slide.
+task carry_the_bookmark {
+  restart on session.scraps
+
+  if @playing is some(program) and @bookmark is some(mark) {
+    @bookmark = program.carry(mark, session.scraps)
+  }
 }
 
 pub fn stop() {

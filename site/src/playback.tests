@@ -1,7 +1,8 @@
 import random
-import test_tabs { BrowserTab, becomes_true, css, open_tab, wait }
+import test_tabs { BrowserTab, css, open_tab, wait }
 import ./helpers { FakeSpeaker, click_times, jingle, sound }
 import ./puzzle { deal }
+import ./scrap { Scrap }
 
 with test_tabs, Speaker = FakeSpeaker {}
 
@@ -190,16 +191,16 @@ test "Listen ends early if the scrap's end is trimmed, and plays on if its start
 
 type Edit = key_slide | drag | canceled_drag | undone_slide | trim_start | trim_end | turn | lift
 
-// Makes an edit to take 5 on the page, and gives what that makes of a scrap that's never slid.
-fn make(tab: BrowserTab, change: Edit, unslid: scrap.Scrap, beats: Int) -> scrap.Scrap {
-  arrow = if beats < 0 { "left" } else { "right" }
+// Makes an edit to take 5 on the page, and gives what that makes of a scrap that's never slid. A
+// slide goes toward a beat of the tape.
+fn make(tab: BrowserTab, change: Edit, unslid: Scrap, toward: Int) -> Scrap {
+  arrow = if toward <= 16 { "left" } else { "right" }
   match change {
     :key_slide => tab.press(arrow)
     :drag | :canceled_drag => {
-      box = tab.bounding_box(helpers.scrap(5))
-      tab.point_at(helpers.scrap(5), box.width / 2.0, 20.0)
+      tab.hover(helpers.scrap(5))
       tab.pointer_down()
-      tab.point_at(helpers.scrap(5), box.width / 2.0 + 30.0 * F64(beats), 20.0)
+      point_at_beat(tab, toward)
       if change == :canceled_drag { tab.press("escape") }
       tab.pointer_up()
     }
@@ -227,18 +228,20 @@ test "whatever is done to a scrap during Listen, it sounds as if it had never be
   var dice = random.new(each(1..=12))
   tab = open_tab("/")
   tab.click("Listen to take 5")
+  wait(150ms)
   var unslid = deal(:jingle, 1).scraps[4]
   var at = unslid.place.start, beats_sent = 0
   while at < unslid.place.end {
     beats_sent += 1
-    expect becomes_true(1s, () => Speaker.play.calls.size == beats_sent)
+    expect Speaker.play.calls.size == beats_sent
     expect Speaker.play.calls[beats_sent - 1].args.left
       == synth.sound_of(jingle, unslid.frame_at(at))
     for _ in 0..dice.below(4) {
-      unslid = make(tab, Edit.all[dice.below(Edit.all.size)], unslid, dice.below(25) - 12)
+      unslid = make(tab, Edit.all[dice.below(Edit.all.size)], unslid, dice.below(32) + 1)
     }
 
     at = max(at + 1, unslid.place.start)
+    wait(one_beat)
   }
 
   wait(2s)

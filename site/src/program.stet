@@ -1,11 +1,14 @@
 // The three ways to listen, and what each plays next.
-import ./scrap { Frame, Scrap }
+import ./scrap { Frame, Move, Place, Scrap }
 import ./tape { is_above, lies_at }
 
 pub type Program = tape(from: Int) | alone(lane: Int) | compare(lane: Int)
 
 // A beat of the tape, and what each ear hears during it.
 pub data Cue { at: Int, left: Frame?, right: Frame? }
+
+// The beat of the tape that a program has got to, while the scraps lie like this.
+pub data Bookmark { at: Int, scraps: List<Scrap> }
 
 // Some scrap other than this lane's is on the tape at this beat.
 spec fn is_shared(scraps: [Scrap], lane: Int, at: Int) -> Bool {
@@ -62,7 +65,7 @@ pub fn Program.cue_after(self, scraps: [Scrap], length: Int, previous: Int?) -> 
     }
   }
 
-  // Listen plays each beat that's kept of one scrap in turn, in both ears, and then stops.
+  // Listen plays its scrap's first kept beat after `previous`, in both ears, or else stops.
   claim if self is :alone(lane) {
     place = scraps[lane].place
     at = if previous is some(beat) and beat >= place.start { beat + 1 } else { place.start }
@@ -97,6 +100,36 @@ pub fn Program.cue_after(self, scraps: [Scrap], length: Int, previous: Int?) -> 
       cues.first_where(cue => cue.at >= (next else 0)) else cues[0]
     }
   }
+}
+
+// The same beats are kept, the same way round, wherever they now lie.
+spec fn is_only_slid(before: Place, after: Place) -> Bool {
+  after.left - before.left == after.start - before.start == after.end - before.end
+    and after.is_backward == before.is_backward
+}
+
+pub fn Program.carry(self, mark: Bookmark, moved: [Scrap]) -> Bookmark {
+  claim result.scraps == moved
+
+  // The tape and Compare keep their place on the tape.
+  claim if self is not :alone(_) { result.at == mark.at }
+
+  // However far its scrap is slid, Listen stays at the same beat of that scrap.
+  claim if self is :alone(lane) and is_only_slid(mark.scraps[lane].place, moved[lane].place) {
+    result.at - moved[lane].place.start == mark.at - mark.scraps[lane].place.start
+  }
+
+  // After any other move, Listen keeps its place on the tape too.
+  claim every move: Move {
+    if self is :alone(lane)
+        and move is not :slide(_)
+        and moved[lane] == mark.scraps[lane].after(move) {
+      result.at == mark.at
+    }
+  }
+
+  slid = if self is :alone(lane) { moved[lane].slid_since(mark.scraps[lane]) } else { 0 }
+  Bookmark { at: mark.at + slid, scraps: moved }
 }
 
 fn in_both_ears(at: Int, frame: Frame?) -> Cue { Cue { at, left: frame, right: frame } }

@@ -100,6 +100,14 @@ fn Scrap.place_after(self, move: Move) -> Place {
   }
 }
 
+// How far right the scrap has slid since it lay as `before`, leaving aside any trim and a turn
+// after that.
+pub fn Scrap.slid_since(self, before: Scrap) -> Int {
+  is_turned = @place.is_backward != before.place.is_backward
+  unturned = if is_turned { @place_after(:reverse) } else { @place }
+  unturned.left - before.place.left
+}
+
 // The nearest beat to `wanted` that's from `low` to `high`.
 pub spec fn nearest(wanted: Int, low: Int, high: Int) -> Int { max(low, min(wanted, high)) }
 
