@@ -10,9 +10,12 @@ const timeLimitMs = 120_000
 const contentTypes = { ".html": "text/html", ".js": "text/javascript", ".css": "text/css" }
 
 // `prelude` is a script to run before the page's own. `work` is given a function that calls a
-// function in the page, with some arguments, and returns its result. It's also given `crash`, which
-// kills the browser and opens the page again, `mouse`, which sends a mouse event as the system
-// would, `resize`, which sets the window's size, and `goOffline`, which stops the server.
+// function in the page, with some arguments, and returns its result. It's also given these:
+// - `crash` kills the browser and opens the page again.
+// - `mouse` and `touch` send an event as the system would.
+// - `resize` sets the window's size.
+// - `goOffline` stops the server.
+// - `visitAnotherTab` puts another tab in front of the page, and then comes back.
 export async function withPage(site, prelude, work) {
   const server = await serve(site)
   const profile = await mkdtemp(join(tmpdir(), "splice-"))
@@ -41,14 +44,27 @@ export async function withPage(site, prelude, work) {
     server.closeAllConnections()
   }
 
+  async function visitAnotherTab() {
+    const untilFocusIs = has =>
+      inPage(async has => {
+        while (document.hasFocus() !== has) await new Promise(resolve => setTimeout(resolve, 10))
+      }, has)
+
+    await send("Target.createTarget", { url: "about:blank" })
+    await untilFocusIs(false)
+    await tab("Page.bringToFront")
+    await untilFocusIs(true)
+  }
+
   const inPage = (task, ...args) => evaluate(tab, `(${task})(...${JSON.stringify(args)})`)
   const mouse = event => tab("Input.dispatchMouseEvent", event)
+  const touch = (type, ...touchPoints) => tab("Input.dispatchTouchEvent", { type, touchPoints })
   const resize = (width, height) =>
     tab("Emulation.setDeviceMetricsOverride", { width, height, deviceScaleFactor: 1, mobile: false })
 
   try {
     await start()
-    await work(inPage, { crash, mouse, resize, goOffline })
+    await work(inPage, { crash, mouse, touch, resize, goOffline, visitAnotherTab })
   } finally {
     // Chromium may go before it has answered.
     await Promise.allSettled([send("Browser.close"), closed])
