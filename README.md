@@ -49,7 +49,8 @@ you do next on the page, and arrives a second or two later. A worker makes it. I
 as when you've gone offline, the page makes it a beat at a time.
 
 The tools work on the selected scrap. Up and Down choose another. Tab and Shift+Tab never do, and among
-the scraps they stop only at that one.
+the scraps they stop only at that one. Leaving the page and coming back never changes the selection. A page
+that's loaded afresh, as by a reload, starts with the top scrap.
 
 When a key or a tool selects, slides, trims or turns a scrap, the view moves just enough to have it **in
 sight**: all of its kept beats show, clear of the take names and the tools.
@@ -188,6 +189,8 @@ The prover warns of overflow at beats near 2^63, but no tape has more than 64.
   hand. The compiler checks that only playback and keepsake.stet synthesize any sound (app.stet).
 - Undo, Redo, Start over, the selection, Tab, saving and another tab's moves, against a plain model on
   generated steps.
+- That the selection outlasts a visit to another tab, however it was made. test/come-back.mjs really
+  changes tabs, after a drag by finger.
 - That moves outlast a browser that's killed three seconds later (test/crash.mjs).
 - That a drag follows only its own pointer, and is put back if its release is lost
   (test/lost-release.mjs).

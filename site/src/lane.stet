@@ -6,6 +6,7 @@ import ./scrap { Scrap }
 import ./session
 import ./strip { Strip, percent }
 import ./tape
+import ./viewport
 
 // How many pixels of each end are for trimming. lane.css draws the grips to match.
 const grip_width = 12.0
@@ -25,6 +26,14 @@ fn grab(lane: Int, event: PointerEvent) {
 fn listen(lane: Int) {
   session.select_and_show(lane)
   playback.listen_or_stop()
+}
+
+// The focus selects a scrap, and the browser gives it again when the player comes back to the page.
+// So it mustn't be left behind on another scrap, as a finger's drag would leave it.
+task keep_the_focus_with_the_selection {
+  restart on session.selected
+
+  if viewport.is_focus_on_a_scrap() { viewport.focus(session.selected) }
 }
 
 pub view Lane(lane: Int, scrap: Scrap) {

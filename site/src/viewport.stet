@@ -61,6 +61,9 @@ fn scroll_to(wide: Extent, tall: Extent, favors_end: Bool) {
 // Left to itself, the browser would scroll further than it has to.
 pub fn focus(lane: Int) { element("#scrap-{lane}").focus(prevent_scroll: true) }
 
+// Unlike `:focus`, this holds even while the window is in the background.
+pub fn is_focus_on_a_scrap() -> Bool { document.active_element?.matches(".scrap") == true }
+
 fn element(selector: Str) -> Element {
   document.query_selector(selector) else panic("the page always has {selector}")
 }
