@@ -1,10 +1,6 @@
-import json
 import test_tabs { BrowserTab, css, open_blank_tab, open_tab }
-import ./fewest
 import ./helpers { figures, has_star, jingle }
-import ./puzzle
 import ./scrap { Frame }
-import ./shelf { Shelf, Work }
 import ./sketch
 
 with test_tabs
@@ -113,14 +109,8 @@ test "Fewest and the star outlast Start over and a reload, and leave a phone its
 }
 
 test "a phone keeps its four lanes with the longest number, a star and the card's longest words" {
-  dealt = puzzle.deal(:extended, 999)
-  places = fewest.tightest_tape(dealt.song, dealt.scraps).map(scrap => scrap.place)
-  var saved = Shelf { level: :extended }
-  saved.numbers[:extended] = 999
-  saved.works[(:extended, 999)] = Work { places, hints_used: 100, best: 8 }
   tab = on_a_phone(each(false, true))
-  tab.store(:local, "shelf", json.encode(saved))
-  tab.reload()
+  helpers.load_wordiest_song(tab)
   expect has_star(tab) and helpers.verdict(tab).starts_with("It took just 8 splices")
   expect_four_lanes(tab, css("h1"))
 }

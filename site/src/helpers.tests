@@ -11,9 +11,10 @@
 // Its choruses start at beats 4 and 20, and are alike for six beats.
 import json
 import test_tabs { BrowserTab, css, open_tab, role }
+import ./fewest
 import ./puzzle { deal }
 import ./scrap { Frame }
-import ./shelf { Shelf }
+import ./shelf { Shelf, Work }
 import ./speaker { Speaker }
 import ./synth
 
@@ -105,6 +106,17 @@ pub fn finish(tab: BrowserTab) {
   arrange(tab, 4, turn: true, slide: -8, trim: 3)
   arrange(tab, 3, slide: 9, trim: 2)
   arrange(tab, 5, turn: true, slide: 2, trim: 3)
+}
+
+// This has the longest number, a star, and the card's longest words.
+pub fn load_wordiest_song(tab: BrowserTab) {
+  dealt = deal(:extended, 999)
+  places = fewest.tightest_tape(dealt.song, dealt.scraps).map(scrap => scrap.place)
+  var saved = Shelf { level: :extended }
+  saved.numbers[:extended] = 999
+  saved.works[(:extended, 999)] = Work { places, hints_used: 100, best: 8 }
+  tab.store(:local, "shelf", json.encode(saved))
+  tab.reload()
 }
 
 pub fn open_at_size(level: Str, width: Int, height: Int) -> BrowserTab {
