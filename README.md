@@ -52,6 +52,9 @@ The tools work on the selected scrap. Up and Down choose another. Tab and Shift+
 the scraps they stop only at that one. Leaving the page and coming back never changes the selection. A page
 that's loaded afresh, as by a reload, starts with the top scrap.
 
+In any window from 320 wide up, the Slide and Trim arrows, Undo, Redo, Previous song and Next song stay
+under a finger that presses them over and over.
+
 When a key or a tool selects, slides, trims or turns a scrap, the view moves just enough to have it **in
 sight**: all of its kept beats show, clear of the take names and the tools.
 
@@ -199,6 +202,9 @@ The prover warns of overflow at beats near 2^63, but no tape has more than 64.
 - That the mat follows the tape however it's started, shows each beat as it begins, and leaves the page,
   the sound, Undo and what's saved alone. What stops it following, and what a drag or a resize does.
   A page test's window has no scroll bars, so test/follow.mjs plays an Extended in one that has.
+- That the tools and the song's arrows stay put as the page's words change, at 24 widths from 320 to 1440,
+  and as the page scrolls. The card's room for its longest words is set in pixels, so in a window that's
+  taller than the page, a much wider font than the tests have could still shift them by a line.
 - That the star is clear of the song's number and the arrow, and moves neither.
 - That at 390 by 800, with or without a touch screen, the first screen has the tape and four whole lanes,
   even with Fewest and a star.

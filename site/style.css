@@ -22,14 +22,20 @@ body {
 main :not(.tools, .tools *) { scroll-margin-bottom: 190px }
 
 main {
+  /* The page ends as far below the tools as the window does, so that they don't rise at its end. */
+  --below-tools: 8px;
   display: grid;
   grid-template-columns: minmax(0, 1fr);
   gap: 14px;
   max-width: 1400px;
   margin-inline: auto;
-  padding: 18px clamp(10px, 2.5vw, 32px);
+  padding: 18px clamp(10px, 2.5vw, 32px) var(--below-tools);
   background: none;
   color: var(--paper);
+}
+
+@media (max-width: 760px) {
+  main { --below-tools: 0px }
 }
 
 .take-1 { --take: #f4b04f }
@@ -68,3 +74,7 @@ main {
   background: #0005;
   white-space: nowrap;
 }
+
+/* Words with numbers in them take the room of their widest, so that no button moves as they change. */
+[data-widest] { font-variant-numeric: tabular-nums; white-space: nowrap }
+[data-widest]::after { content: attr(data-widest); display: block; height: 0; visibility: hidden }

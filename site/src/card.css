@@ -35,6 +35,11 @@ button:hover { background: var(--ink); color: var(--paper) }
   dt { letter-spacing: 0; text-transform: none }
 }
 
+/* Here the card's buttons can take two lines. */
+@media (960px < width < 1024px) {
+  .inlay { min-height: 248px }
+}
+
 @media (max-width: 960px) {
   .inlay { grid-column: 1 / -1; min-height: 192px }
   p { font-size: 0.95rem }
@@ -56,4 +61,8 @@ button:hover { background: var(--ink); color: var(--paper) }
   dd { font-size: 1rem }
   .finished p { font-size: 0.85rem }
   .row { display: grid; gap: 4px; margin-left: 8px }
+}
+
+@media (width < 360px) {
+  .inlay { min-height: 134px }
 }

@@ -34,7 +34,7 @@ pub view Picker() {
       >
         <Icon name={icons.skip_back}/>
       </button>
-      <div class="number">
+      <div class="number" data-widest="Song {last_song}">
         <span>"Song {session.number}"</span>
         if session.has_star {
           <span class="star" role="img" aria-label="Tightest cut"><Icon name={icons.star}/></span>

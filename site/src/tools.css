@@ -2,7 +2,7 @@
   --between: 8px;
   --hint-height: 20px;
   position: sticky;
-  bottom: 8px;
+  bottom: var(--below-tools);
   display: flex;
   flex-wrap: wrap;
   align-items: center;
@@ -27,6 +27,7 @@
 .chosen small { color: inherit }
 button[aria-pressed="true"] { background: var(--take); color: var(--ink) }
 .history { display: flex; justify-content: end; gap: 4px; margin-left: auto }
+span.ask { visibility: hidden }
 
 /* An empty hint takes no room, but stays on the page so that a screen reader hears it fill. */
 .hint { position: absolute; margin: 0 }
@@ -45,9 +46,9 @@ button[aria-pressed="true"] { background: var(--take); color: var(--ink) }
 }
 
 @media (max-width: 760px) {
-  .tools { --between: 4px; bottom: 0; padding: 6px; font-size: 0.75rem }
+  .tools { --between: 4px; padding: 6px; font-size: 0.75rem }
   .tools > button { flex: 1 1 30%; padding-inline: 4px }
-  .chosen { flex: 1 1 26%; width: auto; padding: 2px 8px; white-space: nowrap }
+  .chosen { flex: 1 1 26%; width: auto; padding: 2px 4px }
   .stepper { flex: 1 1 30% }
   .stepper button { width: 30px; min-width: 0 }
   .history { flex: 1 1 100% }

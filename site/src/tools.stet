@@ -18,7 +18,7 @@ pub view Tools() {
     </p>
     <p class="chosen">
       <b>"Take {session.names[session.selected]}"</b>
-      <small>{scrap.place.span()}</small>
+      <small data-widest="beats 00 to 00">{scrap.place.span()}</small>
     </p>
     <button
       aria-pressed={playback.playing is some(:compare(_))}
@@ -38,6 +38,9 @@ pub view Tools() {
         <button class="ask" on.click={session.take_hint()}>
           <Icon name={icons.lightbulb}/>"Hint"
         </button>
+      } else {
+        // This keeps the button's room, so that Undo and Redo stay where they are.
+        <span class="ask button"><Icon name={icons.lightbulb}/>"Hint"</span>
       }
       <button
         class="ghost icon"
