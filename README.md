@@ -4,7 +4,8 @@ Someone taped the same song off the radio five times, and the announcer talked o
 Slide, trim and turn the scraps to rebuild one clean copy, in as few splices as you can. The page
 composes each song, and synthesizes both the band and the announcer.
 
-It's written in Stet, whose pages are experimental. It has only been tried in Chromium.
+It's written in Stet, whose pages are experimental. It has only been tried in Chromium. It isn't made for
+forced colors, or for a window as low as 200 pixels.
 
     stet run --watch       # serves the page, and needs Node 22.15 or later
     stet test --scripts    # needs Chromium; without --scripts, the scripts in test aren't run
@@ -28,6 +29,12 @@ lengths, and the browser saves your work on each. Hints are counted but cost not
 lets you play by eye, and **How to play** lists the keys. A held key repeats, unless a second press
 would take back the first.
 
+A note that's held into the next beat differs from one that ends, so a beat can have the wrong notes
+though only its last moment differs.
+
+Opening another song clears Undo. Just after a crash, the page may reopen on an earlier song, with all
+work kept.
+
 After any click or tap, **Space** plays the tape or stops the sound, and does nothing else. A button or
 tick box that you then reach by Tab takes Space instead, until the next click or tap. Enter presses the
 button that has the focus, however it got there. While How to play is open, the keys work only on that.
@@ -49,8 +56,9 @@ you do next on the page, and arrives a second or two later. A worker makes it. I
 as when you've gone offline, the page makes it a beat at a time.
 
 The tools work on the selected scrap. Up and Down choose another. Tab and Shift+Tab never do, and among
-the scraps they stop only at that one. Leaving the page and coming back never changes the selection. A page
-that's loaded afresh, as by a reload, starts with the top scrap.
+the scraps they stop only at that one. A finger that lands on a scrap selects it, even if it then scrolls
+the page. Leaving the page and coming back never changes the selection. A page that the browser loads
+afresh, as for a reload, starts with the top scrap.
 
 In any window from 320 wide up, the Slide and Trim arrows, Undo, Redo, Previous song and Next song stay
 under a finger that presses them over and over.

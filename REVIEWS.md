@@ -1,5 +1,7 @@
 # Reviews
 
+The five bugs below have been fixed. The owner has settled the questions, and README.md gives the rules.
+
 ## 2027-01-08, second review, at 82137f4
 
 This one looked where the review below didn't. It found three bugs, and none loses work. That review's
