@@ -96,6 +96,7 @@ test "on a phone, hints lead to Fewest, show each stretch, and leave the selecti
 
   expect changes[2].has("2a") and changes[2].has("3b")
   tab.click("Keep a copy")
+  wait(100ms)
   [at_nine, at_six] = tab.downloads() else panic("there should be two files")
   expect at_nine.name == at_six.name and at_nine.body == at_six.body
 }
