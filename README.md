@@ -10,6 +10,7 @@ forced colors, or for a window as low as 200 pixels.
     stet run --watch       # serves the page, and needs Node 22.15 or later
     stet test --scripts    # needs Chromium; without --scripts, the scripts in test aren't run
     stet prove
+    stet build && SITE=site/tmp/site slow/keep-a-copy.mjs  # takes two minutes, on a quiet machine
     stet release --scripts # writes the site to site/dist
 
 ## How to play
@@ -37,7 +38,7 @@ work kept.
 
 After any click or tap, **Space** plays the tape or stops the sound, and does nothing else. A button or
 tick box that you then reach by Tab takes Space instead, until the next click or tap. Enter presses the
-button that has the focus, however it got there. While How to play is open, the keys work only on that.
+button that has the focus, however it got there. While How to play is open, the game's keys do nothing.
 
 A click on the tape starts it at any beat. The keyboard starts it at a bar, by the ruler's buttons.
 
@@ -52,7 +53,7 @@ worst moment, on the hardest tapes that were found, it left no gap with Chromium
 of up to 110 ms at sixfold.
 
 **Keep a copy** never changes what you hear. The file is the song that was finished at the press, whatever
-you do next on the page, and arrives a second or two later. A worker makes it. If that can't be fetched,
+you do next on the page, and arrives within a few seconds. A worker makes it. If that can't be fetched,
 as when you've gone offline, the page makes it a beat at a time.
 
 The tools work on the selected scrap. Up and Down choose another. Tab and Shift+Tab never do, and among
