@@ -76,6 +76,17 @@ test "a copy that's kept in the middle of a drag is still the clean song" {
   expect_copy_of_song(tab)
 }
 
+test "a second press before the first file has arrived gives a second file" {
+  set_time_limit(120s)
+  tab = open_tab("/")
+  click_times(tab, "Hint", 6)
+  click_times(tab, "Keep a copy", 2)
+  expect tab.downloads().is_empty()
+  wait(200ms)
+  [first, second] = tab.downloads() else panic("there should be two files")
+  expect first.name == "Midnight Heart.wav" and first.body.size == 1_087_468 and second == first
+}
+
 test "hints line a scrap up and then cut it, and are counted even if they're undone" {
   tab = open_tab("/")
   tab.click("Hint")
@@ -88,6 +99,22 @@ test "hints line a scrap up and then cut it, and are counted even if they're und
   expect not tab.has_text(css(".hint"), "cut like this")
   click_times(tab, "Hint", 5)
   expect tab.has_text(css("#card p"), "right on par. It can't be done in fewer. You had 7 hints.")
+}
+
+test "a hint lifts a scrap that isn't needed, selects it and leaves it where it lies" {
+  tab = open_tab("/")
+  tab.click("Take 2 is on the tape")
+  for sentence in [
+    "Take 4 was backward, and belongs here.",
+    "Take 4 goes on the tape, cut like this.",
+    "Take 2 isn't needed.",
+  ] {
+    tab.click("Hint")
+    expect tab.texts(css(".hint")) == [sentence]
+  }
+
+  expect tab.texts(css(".chosen > *")) == ["Take 2", "beats 11 to 18"]
+  expect not tab.is_checked("Take 2 is on the tape")
 }
 
 test "a hint is explained while the tape plays, and gives way to advice at the next listen" {
@@ -142,6 +169,55 @@ test "the tape starts by itself only on a move that finishes it" {
   expect not tab.is_visible("One clean song!") and tab.is_visible("Play tape")
   tab.click("Slide right")
   expect tab.is_visible("One clean song!") and tab.is_visible("Stop")
+}
+
+test "a tape that Undo or Redo finishes doesn't play" {
+  set_time_limit(120s)
+  tab = open_tab("/")
+  click_times(tab, "Hint", 6)
+  tab.click("Stop")
+  sent = Speaker.play.calls.size
+  for (spoils, finishes) in [("Undo", "Redo"), ("Start over", "Undo")] {
+    tab.click(spoils)
+    expect not tab.is_visible("One clean song!")
+    tab.click(finishes)
+    wait(1s)
+    expect tab.is_visible("One clean song!") and tab.is_visible("Play tape")
+    expect Speaker.play.calls.size == sent
+  }
+}
+
+test "a slide that finishes the tape ends Listen, and plays the tape from beat 1" {
+  set_time_limit(120s)
+  one_beat = 1m / jingle.tempo
+  tab = open_tab("/")
+  click_times(tab, "Hint", 6)
+  tab.click("Stop")
+  tab.click("Slide left")
+  expect span(tab, 5) == "beats 23 to 31"
+  tab.click("Listen to take 5")
+  wait(one_beat * 2 + 150ms)
+  sent = Speaker.play.calls.size
+  tab.click("Slide right")
+  wait(one_beat * 2 + 150ms)
+  expect tab.attribute("Listen to take 5", "aria-pressed") == "false"
+  expect tab.is_visible("One clean song!") and tab.is_visible("Stop")
+  expect Speaker.play.calls[sent..].map(call => call.args.left) == [sound(0), sound(1), sound(2)]
+}
+
+test "a drag that finishes the tape plays it and shows the card, once it's let go" {
+  set_time_limit(120s)
+  tab = open_at_size("Jingle", 1280, 420)
+  click_times(tab, "Hint", 6)
+  tab.click("Stop")
+  tab.click("Slide left")
+  tab.point_at(helpers.scrap(5), 100.0, 20.0)
+  tab.pointer_down()
+  tab.point_at(helpers.scrap(5), 132.0, 20.0)
+  expect span(tab, 5) == "beats 24 to 32" and tab.is_visible("Play tape")
+  expect tab.bounding_box(css("#card")).y < 0.0
+  tab.pointer_up()
+  expect tab.is_visible("Stop") and tab.bounding_box(css("#card")).y >= 0.0
 }
 
 test "a hint's scrap is on the same screen as its sentence and the Hint button" {

@@ -41,6 +41,17 @@ test "a drag slides a scrap by whole beats onto the tape, as one step to undo" {
   expect not tab.is_checked("Take 3 is on the tape")
 }
 
+test "a scrap is on the tape while it's dragged, and as it was if it's brought back" {
+  tab = open_tab("/")
+  pull(tab, 11.0, 15.0)
+  expect tab.is_checked("Take 3 is on the tape") and span(tab, 3) == "beats 8 to 23"
+  expect helpers.figures(tab)[2..4] == ["Splices", "1"]
+  tab.point_at(css(track), x_of(tab, 11.0), 25.0)
+  tab.pointer_up()
+  expect not tab.is_checked("Take 3 is on the tape") and span(tab, 3) == "beats 4 to 19"
+  expect helpers.figures(tab)[2..4] == ["Splices", "0"] and tab.is_disabled("Undo")
+}
+
 test "dragging an end trims it, and dragging it back restores it" {
   tab = open_tab("/")
   drag(tab, 3.1, 6.0)

@@ -45,6 +45,26 @@ test "a beat is marked as it's heard, and loses its mark when it changes" {
   expect tab.count(css(".marks .mark")) == 0
 }
 
+test "marks come back with the beats that earned them, until another song is opened" {
+  set_time_limit(120s)
+  earned = "....rrr........................."
+  tab = open_tab("/")
+  tab.click("Play from beat 5")
+  wait(1.5s)
+  tab.click("Stop")
+  expect helpers.marks(tab) == earned and helpers.figures(tab)[..2] == ["Heard right", "3 of 32"]
+  for way_back in ["Undo", "Start over"] {
+    tab.click("Slide right")
+    expect tab.count(css(".marks .mark")) == 0
+    tab.click(way_back)
+    expect helpers.marks(tab) == earned and Speaker.play.calls.size == 4
+  }
+
+  tab.click("Next song")
+  tab.click("Previous song")
+  expect tab.count(css(".marks .mark")) == 0
+}
+
 test "the second chorus passes for the first until its ending" {
   set_time_limit(120s)
   tab = open_tab("/")
@@ -187,6 +207,22 @@ test "Listen ends early if the scrap's end is trimmed, and plays on if its start
   tab = listen_to_take_5()
   for _ in 0..times { tab.press(key) }
   expect heard_of_take_5(tab) == counting_to(last)
+}
+
+test "Listen goes on when another scrap is selected, until L starts on that one" {
+  set_time_limit(120s)
+  tab = listen_to_take_5()
+  tab.press("up")
+  wait(one_beat)
+  expect tab.texts(css(".chosen b")) == ["Take 4"]
+  expect Speaker.play.calls.map(call => call.args.left) == counting_to(4).map(beat_of_take_5)
+
+  tab.press("l")
+  expect tab.name_of(css(".listen[aria-pressed=true]")) == "Listen to take 4"
+  expect Speaker.play.calls[4].args.left == sound(17, is_backward: true)
+  tab.press("l")
+  wait(2s)
+  expect Speaker.play.calls.size == 5 and tab.count(css(".running")) == 0
 }
 
 type Edit = key_slide | drag | canceled_drag | undone_slide | trim_start | trim_end | turn | lift

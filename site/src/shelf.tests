@@ -101,6 +101,19 @@ test "going back a song finds it as it was left" {
   expect tab.is_disabled("Previous song") and span(tab, 3) == "beats 5 to 20"
 }
 
+test "each length opens at the song that it was left at, even after a reload" {
+  tab = open_tab("/")
+  for control in ["Next song", "Next song", "Single"] { tab.click(control) }
+  expect tab.is_visible("Song 1")
+  for control in ["Next song", "Jingle"] { tab.click(control) }
+  expect tab.is_visible("Song 3")
+  tab.reload()
+  tab.click("Single")
+  expect tab.is_visible("Song 2")
+  tab.click("Extended")
+  expect tab.is_visible("Song 1")
+}
+
 // The first release saved this, with Single 2 and Extended 3 finished.
 const first_release_shelf: [u8] = embed "golden/shelf.json"
 
