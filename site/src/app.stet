@@ -1,6 +1,7 @@
 import storage
 import widgets/toasts
 import ./bench { Bench }
+import ./browsing
 import ./card { Card }
 import ./cassette { Cassette }
 import ./help { Help }
@@ -8,6 +9,7 @@ import ./keepsake
 import ./keys
 import ./picker { Picker }
 import ./playback
+import ./session
 import ./speaker { Speaker, WebAudio }
 import ./synth
 import ./tools { Tools }
@@ -23,6 +25,9 @@ claim never uses synth.sound_of except [
 ]
 
 claim never uses wav.encode except [keepsake.make_in_worker]
+
+// No song is loaded while the last one is still playing.
+claim never uses session.load_song except [browsing.open]
 
 // With the melody drawn on each scrap, the game can be played by eye.
 live shows_notes = storage.slot("shows_notes", false)

@@ -1,8 +1,8 @@
 // The cassette's paper card, which keeps the score and says what to try next.
 import icons { Icon }
 import ./advice { advice }
+import ./browsing
 import ./keepsake
-import ./picker
 import ./playback
 import ./session
 
@@ -43,7 +43,7 @@ pub view Card() {
         <button class="small" on.click={keepsake.download(clean)}>
           <Icon name={icons.download}/>"Keep a copy"
         </button>
-        <button class="small" on.click={picker.skip_songs(1)}>
+        <button class="small" on.click={browsing.skip_songs(1)}>
           <Icon name={icons.skip_forward}/>"Another song"
         </button>
       </div>

@@ -1,26 +1,15 @@
 // Chooses a length of song, and a song of that length.
 import icons { Icon }
+import ./browsing
 import ./level { Level }
-import ./playback
 import ./session
 import ./shelf { last_song }
-
-fn choose_level(level: Level) {
-  if level == session.level { return }
-  playback.eject()
-  session.open_level(level)
-}
-
-pub fn skip_songs(count: Int) {
-  playback.eject()
-  session.skip_songs(count)
-}
 
 pub view Picker() {
   <div class="row" style.--gap="6px">
     <div class="segmented" role="group" aria-label="Length">
       for level in Level.all {
-        <button aria-pressed={session.level == level} on.click={choose_level(level)}>
+        <button aria-pressed={session.level == level} on.click={browsing.open_level(level)}>
           {level.label}
         </button>
       }
@@ -30,7 +19,7 @@ pub view Picker() {
         class="ghost icon"
         aria-label="Previous song"
         disabled={session.number == 1}
-        on.click={skip_songs(-1)}
+        on.click={browsing.skip_songs(-1)}
       >
         <Icon name={icons.skip_back}/>
       </button>
@@ -44,7 +33,7 @@ pub view Picker() {
         class="ghost icon"
         aria-label="Next song"
         disabled={session.number == last_song}
-        on.click={skip_songs(1)}
+        on.click={browsing.skip_songs(1)}
       >
         <Icon name={icons.skip_forward}/>
       </button>

@@ -1,5 +1,4 @@
 // The puzzle that's on the bench, and how the player has arranged it.
-import storage
 import extra/undo { History }
 import ./fewest { fewest_splices }
 import ./hint { next_hint }
@@ -7,21 +6,17 @@ import ./hold { Grip, Hold, pulled }
 import ./level { Level }
 import ./puzzle { deal }
 import ./recut { Stretch, recut, stretch_to_recut }
+import ./saving { saved_shelf }
 import ./scrap { Place, Scrap }
-import ./shelf { Shelf, SongNumber, Work }
+import ./shelf { SongNumber }
 import ./tape
 import ./viewport
 
-// Only the area :unsent outlasts a browser that's killed. Until something is saved there, the shelf
-// is the one that the first release kept in :local.
-live first_shelf = storage.slot("shelf", Shelf {})
+live saved = saved_shelf(on.outside_change: load_work())
 
-live saved =
-  storage.slot("shelf", @first_shelf.value, area: :unsent, on.outside_change: load_work())
-
-pub var level = @saved.value.level
-pub var number = @saved.value.number_at(@level)
-pub live work = @saved.value.work_on(@level, @number)
+pub var level = @saved.shelf.level
+pub var number = @saved.shelf.number_at(@level)
+pub live work = @saved.shelf.work_on(@level, @number)
 
 pub live puzzle = deal(@level, @number)
 pub live song = @puzzle.song
@@ -66,20 +61,15 @@ fn with_drag(take arranged: List<Scrap>, drag: Hold?) -> List<Scrap> {
   arranged
 }
 
-pub fn open_level(chosen: Level) { open(chosen, @saved.value.number_at(chosen)) }
+pub fn number_at(chosen: Level) -> SongNumber { @saved.shelf.number_at(chosen) }
 
-pub fn skip_songs(count: Int) { open(@level, SongNumber.of(@number + count) else 1) }
-
-fn open(new_level: Level, new_number: SongNumber) {
+// This is one part of opening a song, which browsing.stet does.
+pub fn load_song(new_level: Level, new_number: SongNumber) {
   @level = new_level
   @number = new_number
   @selected = 0
   @marked = none
-  @saved.change(it => {
-    it.level = new_level
-    it.numbers[new_level] = new_number
-  })
-
+  @saved.record_open_song(new_level, new_number)
   load_work()
 }
 
@@ -146,10 +136,7 @@ fn tighten(splices: Int) {
   viewport.show_stretch(stretch, @length)
 }
 
-fn count_hint() {
-  key = (@level, @number)
-  @saved.change(it => it.works.get_or_insert(key, Work {}).hints_used += 1)
-}
+fn count_hint() { @saved.count_hint(@level, @number) }
 
 fn unmark_if_beaten() {
   if @marked is some(mark) and @score is some(splices) and splices < mark.splices { @marked = none }
@@ -209,9 +196,7 @@ fn after_change() {
   places = @settled.map(scrap => scrap.place)
   if places != @work.places { @fresh_hint = none }
   unmark_if_beaten()
-  key = (@level, @number)
-  finished_in = @score
-  @saved.change(it => it.works.get_or_insert(key, Work {}).record(places, finished_in))
+  @saved.record_work(@level, @number, places, @score)
 }
 
 // A second finger is ignored while the first is dragging.
