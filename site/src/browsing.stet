@@ -1,6 +1,7 @@
 // Goes from one song to another.
 import ./level { Level }
 import ./playback
+import ./selection
 import ./session
 import ./shelf { SongNumber }
 
@@ -16,5 +17,6 @@ pub fn skip_songs(count: Int) {
 
 fn open(level: Level, number: SongNumber) {
   playback.eject()
+  selection.select(0)
   session.load_song(level, number)
 }

@@ -2,8 +2,8 @@
 import browser
 import widgets/shortcuts { Command }
 import ./playback
+import ./selection
 import ./session
-import ./viewport
 
 pub table Shortcut | keys: Str     | label: Str {
   play             | "space"       | "Play the tape, or stop"
@@ -66,8 +66,8 @@ fn run(shortcut: Shortcut) {
     :listen => playback.listen_or_stop()
     :compare => playback.compare_or_stop()
     :turn => session.turn_around()
-    :previous => go_to(session.selected - 1)
-    :next => go_to(session.selected + 1)
+    :previous => selection.step(-1)
+    :next => selection.step(1)
     :slide_left => session.nudge(:middle, -1)
     :slide_right => session.nudge(:middle, 1)
     :start_left => session.nudge(:start, -1)
@@ -76,12 +76,7 @@ fn run(shortcut: Shortcut) {
     :end_right => session.nudge(:end, 1)
     :undo => session.undo_move()
     :redo => session.redo_move()
-    :lay => session.lay_or_lift(session.selected)
+    :lay => session.lay_or_lift(selection.lane)
     :cancel => session.cancel_drag()
   }
-}
-
-fn go_to(lane: Int) {
-  session.select_and_show(lane)
-  viewport.focus(session.selected)
 }

@@ -3,10 +3,10 @@ import icons { Icon }
 import ./hold { Grip, Hold }
 import ./playback
 import ./scrap { Scrap }
+import ./selection
 import ./session
 import ./strip { Strip, percent }
 import ./tape
-import ./viewport
 
 // How many pixels of each end are for trimming. lane.css draws the grips to match.
 const grip_width = 12.0
@@ -24,16 +24,8 @@ fn grab(lane: Int, event: PointerEvent) {
 }
 
 fn listen(lane: Int) {
-  session.select_and_show(lane)
+  selection.select_and_show(lane)
   playback.listen_or_stop()
-}
-
-// The focus selects a scrap, and the browser gives it again when the player comes back to the page.
-// So it mustn't be left behind on another scrap, as a finger's drag would leave it.
-task keep_the_focus_with_the_selection {
-  restart on session.selected
-
-  if viewport.is_focus_on_a_scrap() { viewport.focus(session.selected) }
 }
 
 pub view Lane(lane: Int, scrap: Scrap) {
@@ -44,7 +36,7 @@ pub view Lane(lane: Int, scrap: Scrap) {
   <div
     class="lane take-{scrap.recording.take_number}"
     class.off={not place.is_on_tape}
-    class.selected={session.selected == lane}
+    class.selected={selection.lane == lane}
   >
     <div class="margin">
       <label class="name">
@@ -84,7 +76,7 @@ pub view Lane(lane: Int, scrap: Scrap) {
         id="scrap-{lane}"
         role="slider"
         // The focus selects a scrap, so Tab has to pass over the others.
-        tabindex={if session.selected == lane { 0 } else { -1 }}
+        tabindex={if selection.lane == lane { 0 } else { -1 }}
         aria-label="Take {name}"
         aria-valuemin="1"
         aria-valuemax={scrap.tape_length - place.length() + 1}
@@ -93,7 +85,7 @@ pub view Lane(lane: Int, scrap: Scrap) {
         style.left="{percent(place.start)}%"
         style.width="{percent(place.length())}%"
         style.--kept={place.length()}
-        on.focus={session.select(lane)}
+        on.focus={selection.select(lane)}
         on.pointerdown={grab(lane, event)}
         // This handler makes the scrap keep hold of the pointer. The track does the measuring.
         on.pointermove={}

@@ -3,6 +3,7 @@ import widgets/toasts
 import ./following
 import ./program { Bookmark, Cue, Program }
 import ./scrap { Frame }
+import ./selection
 import ./session
 import ./speaker { Speaker }
 import ./synth
@@ -80,18 +81,18 @@ pub fn eject() {
 }
 
 pub fn listen_or_stop() {
-  if @playing == :alone(session.selected) { stop() } else { play(:alone(session.selected)) }
+  if @playing == :alone(selection.lane) { stop() } else { play(:alone(selection.lane)) }
 }
 
 pub fn compare_or_stop() {
-  if @playing is some(:compare(_)) { stop() } else { play(:compare(session.selected)) }
+  if @playing is some(:compare(_)) { stop() } else { play(:compare(selection.lane)) }
 }
 
 // A hint selects its scrap too, so this leaves the hint showing.
 task compare_the_selected_scrap {
-  restart on session.selected
+  restart on selection.lane
 
-  if @playing is some(:compare(_)) { perform(:compare(session.selected)) }
+  if @playing is some(:compare(_)) { perform(:compare(selection.lane)) }
 }
 
 // Gives the time at which the beat will start. If the page has fallen behind, that's later than it

@@ -8,6 +8,7 @@ import ./puzzle { deal }
 import ./recut { Stretch, recut, stretch_to_recut }
 import ./saving { saved_shelf }
 import ./scrap { Place, Scrap }
+import ./selection
 import ./shelf { SongNumber }
 import ./tape
 import ./viewport
@@ -28,7 +29,6 @@ pub live has_star = @work.best is some(best) and best <= @fewest
 // A drag changes `settled` only when it's let go, so one that's interrupted leaves nothing behind.
 var settled = @work.restore(@puzzle.scraps)
 pub var held: Hold? = none
-pub var selected = 0
 pub var history = History<List<Scrap>>.new()
 
 pub live scraps = with_drag(@settled, @held)
@@ -67,7 +67,6 @@ pub fn number_at(chosen: Level) -> SongNumber { @saved.shelf.number_at(chosen) }
 pub fn load_song(new_level: Level, new_number: SongNumber) {
   @level = new_level
   @number = new_number
-  @selected = 0
   @marked = none
   @saved.record_open_song(new_level, new_number)
   load_work()
@@ -84,20 +83,13 @@ fn load_work() {
   unmark_if_beaten()
 }
 
-pub fn select(lane: Int) { @selected = lane.clamp(0, @settled.size - 1) }
-
-pub fn select_and_show(lane: Int) {
-  select(lane)
-
-  // Scrolling during a drag would pull the lane under the pointer, and so move the held scrap.
-  if @held is none { viewport.show(@selected, :middle) }
-}
-
 pub fn nudge(grip: Grip, beats: Int) {
-  put_and_show(@selected, pulled(@settled[@selected], grip, beats), grip: grip)
+  put_and_show(selection.lane, pulled(@settled[selection.lane], grip, beats), grip: grip)
 }
 
-pub fn turn_around() { put_and_show(@selected, @settled[@selected].after(:reverse)) }
+pub fn turn_around() {
+  put_and_show(selection.lane, @settled[selection.lane].after(:reverse))
+}
 
 pub fn lay_or_lift(lane: Int) {
   scrap = @settled[lane]
@@ -145,7 +137,7 @@ fn unmark_if_beaten() {
 pub fn dismiss_hint() { @fresh_hint = none }
 
 fn put(lane: Int, take changed: Scrap) {
-  @selected = lane
+  selection.select(lane)
   was_finished = @is_finished
   @history.change(edit @settled, it => it[lane] = changed)
   if @is_finished and not was_finished { @times_finished += 1 }
@@ -185,7 +177,7 @@ pub fn redo_move() {
 // This shows the selected scrap if that has changed, and otherwise the first that has.
 fn show_change_from(before: [Scrap]) {
   changed = List.filled_by(before.size, lane => lane).filter(lane => before[lane] != @settled[lane])
-  lane = if changed.has(@selected) { @selected } else { changed.first() else return }
+  lane = if changed.has(selection.lane) { selection.lane } else { changed.first() else return }
   place = @settled[lane].place
   only_end_moved = place == Place { ..before[lane].place, end: place.end }
   viewport.show(lane, if only_end_moved { :end } else { :middle })
@@ -202,7 +194,7 @@ fn after_change() {
 // A second finger is ignored while the first is dragging.
 pub fn grab(drag: Hold) {
   if @held is some(other) and other.pointer != drag.pointer { return }
-  @selected = drag.lane
+  selection.select(drag.lane)
   @held = drag
 }
 

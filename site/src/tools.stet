@@ -3,10 +3,11 @@
 import icons { Icon }
 import ./hold { Grip }
 import ./playback
+import ./selection
 import ./session
 
 pub view Tools() {
-  scrap = session.scraps[session.selected]
+  scrap = session.scraps[selection.lane]
 
   <section
     class="tools take-{scrap.recording.take_number}"
@@ -17,7 +18,7 @@ pub view Tools() {
       if session.fresh_hint is some(sentence) { {sentence} }
     </p>
     <p class="chosen">
-      <b>"Take {session.names[session.selected]}"</b>
+      <b>"Take {session.names[selection.lane]}"</b>
       <small data-widest="beats 00 to 00">{scrap.place.span()}</small>
     </p>
     <button
