@@ -62,11 +62,3 @@ fn praise(splices: Int, par: Int) -> Text {
 }
 
 expect praise(1, 3) == "It took just 1 splice, which is 2 under par."
-
-task celebrate {
-  restart on session.times_finished
-
-  if session.times_finished == 0 { return }
-  playback.play(:tape(0))
-  Window.scroll_into_view("card")
-}

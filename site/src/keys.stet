@@ -1,6 +1,7 @@
 // The keyboard shortcuts.
 import browser
 import widgets/shortcuts { Command }
+import ./moves
 import ./playback
 import ./selection
 import ./session
@@ -65,18 +66,18 @@ fn run(shortcut: Shortcut) {
     :play => if playback.playing is none { playback.play(:tape(0)) } else { playback.stop() }
     :listen => playback.listen_or_stop()
     :compare => playback.compare_or_stop()
-    :turn => session.turn_around()
+    :turn => moves.turn_around()
     :previous => selection.step(-1)
     :next => selection.step(1)
-    :slide_left => session.nudge(:middle, -1)
-    :slide_right => session.nudge(:middle, 1)
-    :start_left => session.nudge(:start, -1)
-    :start_right => session.nudge(:start, 1)
-    :end_left => session.nudge(:end, -1)
-    :end_right => session.nudge(:end, 1)
-    :undo => session.undo_move()
-    :redo => session.redo_move()
-    :lay => session.lay_or_lift(selection.lane)
+    :slide_left => moves.nudge(:middle, -1)
+    :slide_right => moves.nudge(:middle, 1)
+    :start_left => moves.nudge(:start, -1)
+    :start_right => moves.nudge(:start, 1)
+    :end_left => moves.nudge(:end, -1)
+    :end_right => moves.nudge(:end, 1)
+    :undo => moves.undo()
+    :redo => moves.redo()
+    :lay => moves.lay_or_lift(selection.lane)
     :cancel => session.cancel_drag()
   }
 }

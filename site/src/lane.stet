@@ -1,6 +1,7 @@
 // One scrap, in a lane of its own under the tape.
 import icons { Icon }
 import ./hold { Grip, Hold }
+import ./moves
 import ./playback
 import ./scrap { Scrap }
 import ./selection
@@ -44,7 +45,7 @@ pub view Lane(lane: Int, scrap: Scrap) {
           type="checkbox"
           aria-label="Take {name} is on the tape"
           checked={place.is_on_tape}
-          on.change={session.lay_or_lift(lane)}
+          on.change={moves.lay_or_lift(lane)}
         />
         <span><span class="wide-only">"Take "</span>{name}</span>
       </label>

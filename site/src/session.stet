@@ -4,10 +4,11 @@ import ./fewest { fewest_splices }
 import ./hint { next_hint }
 import ./hold { Grip, Hold, pulled }
 import ./level { Level }
+import ./moves
 import ./puzzle { deal }
 import ./recut { Stretch, recut, stretch_to_recut }
 import ./saving { saved_shelf }
-import ./scrap { Place, Scrap }
+import ./scrap { Scrap }
 import ./selection
 import ./shelf { SongNumber }
 import ./tape
@@ -27,7 +28,7 @@ pub live fewest = fewest_splices(@song, @puzzle.scraps)
 pub live has_star = @work.best is some(best) and best <= @fewest
 
 // A drag changes `settled` only when it's let go, so one that's interrupted leaves nothing behind.
-var settled = @work.restore(@puzzle.scraps)
+pub var settled = @work.restore(@puzzle.scraps)
 pub var held: Hold? = none
 pub var history = History<List<Scrap>>.new()
 
@@ -38,7 +39,6 @@ pub live splices = tape.splices(@scraps, @length)
 pub live score = tape.score(@song, @settled)
 pub live is_finished = @score is not none
 pub live clean_tape = tape.as_clean(@song, @settled)
-pub var times_finished = 0
 
 // A hint is explained until the player next moves or plays something.
 pub var fresh_hint: Text? = none
@@ -83,17 +83,23 @@ fn load_work() {
   unmark_if_beaten()
 }
 
-pub fn nudge(grip: Grip, beats: Int) {
-  put_and_show(selection.lane, pulled(@settled[selection.lane], grip, beats), grip: grip)
-}
+pub type Change = put(lane: Int, Scrap) | put_all(List<Scrap>) | undo | redo
 
-pub fn turn_around() {
-  put_and_show(selection.lane, @settled[selection.lane].after(:reverse))
-}
+// Every change that's made to the scraps in this tab goes through here. Even one that moves nothing
+// ends a drag.
+pub fn apply(change: Change) {
+  match change {
+    :put(lane, scrap) => @history.change(edit @settled, it => it[lane] = scrap)
+    :put_all(scraps) => @history.change(edit @settled, it => it = scraps)
+    :undo => @history.undo(edit @settled)
+    :redo => @history.redo(edit @settled)
+  }
 
-pub fn lay_or_lift(lane: Int) {
-  scrap = @settled[lane]
-  put_and_show(lane, scrap.after(if scrap.place.is_on_tape { :lift } else { :lay }))
+  places = @settled.map(scrap => scrap.place)
+  cancel_drag()
+  if places != @work.places { dismiss_hint() }
+  unmark_if_beaten()
+  @saved.record_work(@level, @number, places, @score)
 }
 
 pub fn take_hint() {
@@ -103,8 +109,12 @@ pub fn take_hint() {
 fn mend() {
   given = next_hint(@puzzle, @settled) else return
   count_hint()
-  put_and_show(given.lane, Scrap { ..@settled[given.lane], place: given.place })
-  @fresh_hint = "Take {@names[given.lane]} {given.remedy.words}."
+  moves.put(given.lane, Scrap { ..@settled[given.lane], place: given.place }, :middle)
+
+  // A hint that finishes the tape leaves the talking to the card.
+  if not @is_finished {
+    @fresh_hint = "Take {@names[given.lane]} {given.remedy.words}."
+  }
 }
 
 // A stretch's first hint only marks it, and leaves the player to cut it.
@@ -114,8 +124,7 @@ fn tighten(splices: Int) {
   if @marked?.stretch == stretch {
     tighter = recut(@song, @settled, stretch)
     saving = (splices - tape.splices(tighter, @length).size).with_noun("splice", "splices")
-    @history.change(edit @settled, it => it = tighter)
-    after_change()
+    apply(:put_all(tighter))
     verb = if stretch.length() == 1 { "is" } else { "are" }
     @fresh_hint = "{stretch.name()} {verb} recut, saving {saving}."
   } else {
@@ -130,66 +139,13 @@ fn tighten(splices: Int) {
 
 fn count_hint() { @saved.count_hint(@level, @number) }
 
+pub fn unmark() { @marked = none }
+
 fn unmark_if_beaten() {
   if @marked is some(mark) and @score is some(splices) and splices < mark.splices { @marked = none }
 }
 
 pub fn dismiss_hint() { @fresh_hint = none }
-
-fn put(lane: Int, take changed: Scrap) {
-  selection.select(lane)
-  was_finished = @is_finished
-  @history.change(edit @settled, it => it[lane] = changed)
-  if @is_finished and not was_finished { @times_finished += 1 }
-  after_change()
-}
-
-// A move that finishes the tape brings the card into view instead.
-fn put_and_show(lane: Int, take changed: Scrap, grip: Grip = :middle) {
-  finishes_before = @times_finished
-  put(lane, changed)
-  if @times_finished == finishes_before { viewport.show(lane, grip) }
-}
-
-pub fn start_over() {
-  before = @settled
-  dealt = @puzzle.scraps
-  @history.change(edit @settled, it => it = dealt)
-  @marked = none
-  after_change()
-  show_change_from(before)
-}
-
-pub fn undo_move() {
-  before = @settled
-  @history.undo(edit @settled)
-  after_change()
-  show_change_from(before)
-}
-
-pub fn redo_move() {
-  before = @settled
-  @history.redo(edit @settled)
-  after_change()
-  show_change_from(before)
-}
-
-// This shows the selected scrap if that has changed, and otherwise the first that has.
-fn show_change_from(before: [Scrap]) {
-  changed = List.filled_by(before.size, lane => lane).filter(lane => before[lane] != @settled[lane])
-  lane = if changed.has(selection.lane) { selection.lane } else { changed.first() else return }
-  place = @settled[lane].place
-  only_end_moved = place == Place { ..before[lane].place, end: place.end }
-  viewport.show(lane, if only_end_moved { :end } else { :middle })
-}
-
-fn after_change() {
-  @held = none
-  places = @settled.map(scrap => scrap.place)
-  if places != @work.places { @fresh_hint = none }
-  unmark_if_beaten()
-  @saved.record_work(@level, @number, places, @score)
-}
 
 // A second finger is ignored while the first is dragging.
 pub fn grab(drag: Hold) {
@@ -203,7 +159,9 @@ pub fn drag_to(pointer: Int, position: F64) {
 }
 
 pub fn let_go(pointer: Int) {
-  if @held is some(drag) and drag.pointer == pointer { put(drag.lane, @scraps[drag.lane]) }
+  if @held is some(drag) and drag.pointer == pointer {
+    moves.put(drag.lane, @scraps[drag.lane], none)
+  }
 }
 
 pub fn lose_hold(pointer: Int) {

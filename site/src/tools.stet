@@ -2,6 +2,7 @@
 // scrolls.
 import icons { Icon }
 import ./hold { Grip }
+import ./moves
 import ./playback
 import ./selection
 import ./session
@@ -28,7 +29,7 @@ pub view Tools() {
       <Icon name={icons.headphones}/>
       "Compare"
     </button>
-    <button on.click={session.turn_around()}>
+    <button on.click={moves.turn_around()}>
       <Icon name={icons.arrow_left_right}/>"Turn around"
     </button>
     <Stepper label="Slide" grip={:middle}/>
@@ -47,7 +48,7 @@ pub view Tools() {
         class="ghost icon"
         aria-label="Undo"
         disabled={not session.history.can_undo()}
-        on.click={session.undo_move()}
+        on.click={moves.undo()}
       >
         <Icon name={icons.undo_2}/>
       </button>
@@ -55,22 +56,22 @@ pub view Tools() {
         class="ghost icon"
         aria-label="Redo"
         disabled={not session.history.can_redo()}
-        on.click={session.redo_move()}
+        on.click={moves.redo()}
       >
         <Icon name={icons.redo_2}/>
       </button>
-      <button class="ghost" on.click={session.start_over()}>"Start over"</button>
+      <button class="ghost" on.click={moves.start_over()}>"Start over"</button>
     </div>
   </section>
 }
 
 view Stepper(label: Str, grip: Grip) {
   <div class="stepper">
-    <button class="ghost icon" aria-label="{label} left" on.click={session.nudge(grip, -1)}>
+    <button class="ghost icon" aria-label="{label} left" on.click={moves.nudge(grip, -1)}>
       <Icon name={icons.chevron_left}/>
     </button>
     <span aria-hidden="true">{label}</span>
-    <button class="ghost icon" aria-label="{label} right" on.click={session.nudge(grip, 1)}>
+    <button class="ghost icon" aria-label="{label} right" on.click={moves.nudge(grip, 1)}>
       <Icon name={icons.chevron_right}/>
     </button>
   </div>

@@ -27,6 +27,8 @@ pub action show_stretch(stretch: Stretch, tape_length: Int) {
   scroll_to(wide, extent(track.top - mark_above, track.bottom + mark_below), false)
 }
 
+pub fn show_card() { Window.scroll_into_view("card") }
+
 pub fn jump_to_beat(at: Int, tape_length: Int) {
   track = box_of(".tape .track")
   home = in_parts(track.left + mat_position().scroll)
