@@ -1,6 +1,7 @@
 // The cutting mat, with the player's tape along the top and the scraps below it.
 import icons { Icon }
 import ./following
+import ./hinting
 import ./lane { Lane }
 import ./playback
 import ./session
@@ -61,7 +62,7 @@ view Tape() {
     <div class="track" role="presentation" on.click={play_from(event)}>
       <span class="blank">"Your tape"</span>
       <Strip frames={session.frames}/>
-      if session.marked?.stretch is some(stretch) {
+      if hinting.marked?.stretch is some(stretch) {
         <div
           class="stretch"
           role="img"

@@ -1,4 +1,5 @@
 // Goes from one song to another.
+import ./hinting
 import ./level { Level }
 import ./playback
 import ./selection
@@ -18,5 +19,6 @@ pub fn skip_songs(count: Int) {
 fn open(level: Level, number: SongNumber) {
   playback.eject()
   selection.select(0)
+  hinting.unmark()
   session.load_song(level, number)
 }

@@ -1,4 +1,5 @@
 // Has the mat follow the tape as it plays, like turning a page.
+import ./dragging
 import ./playback
 import ./session
 import ./viewport { MatPosition }
@@ -24,7 +25,7 @@ pub fn stop_if_scrolled() {
 // This is a task of its own, so that the sound never waits for the page to be drawn.
 task follow_the_tape {
   // A jump would pull the lane under the pointer, and so move a scrap that's held.
-  run while session.held is none
+  run while dragging.held is none
   restart on playback.sounding
 
   await next_draw()

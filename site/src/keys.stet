@@ -1,10 +1,10 @@
 // The keyboard shortcuts.
 import browser
 import widgets/shortcuts { Command }
+import ./dragging
 import ./moves
 import ./playback
 import ./selection
-import ./session
 
 pub table Shortcut | keys: Str     | label: Str {
   play             | "space"       | "Play the tape, or stop"
@@ -78,6 +78,6 @@ fn run(shortcut: Shortcut) {
     :undo => moves.undo()
     :redo => moves.redo()
     :lay => moves.lay_or_lift(selection.lane)
-    :cancel => session.cancel_drag()
+    :cancel => dragging.cancel()
   }
 }

@@ -1,5 +1,6 @@
 // One scrap, in a lane of its own under the tape.
 import icons { Icon }
+import ./dragging
 import ./hold { Grip, Hold }
 import ./moves
 import ./playback
@@ -21,7 +22,7 @@ fn grab(lane: Int, event: PointerEvent) {
   if event.button != 0 { return }
   place = session.scraps[lane].place
   grabbed_at = F64(place.start) + F64(place.length()) * event.x / event.width
-  session.grab(Hold { lane, grip: grip_at(event), pointer: event.id, grabbed_at })
+  dragging.grab(Hold { lane, grip: grip_at(event), pointer: event.id, grabbed_at })
 }
 
 fn listen(lane: Int) {
@@ -61,7 +62,7 @@ pub view Lane(lane: Int, scrap: Scrap) {
     <div
       class="track"
       id="track-{lane}"
-      on.pointermove={session.drag_to(event.id, F64(session.length) * event.x / event.width)}
+      on.pointermove={dragging.drag_to(event.id, F64(session.length) * event.x / event.width)}
     >
       <div
         class="offcuts"
@@ -90,10 +91,10 @@ pub view Lane(lane: Int, scrap: Scrap) {
         on.pointerdown={grab(lane, event)}
         // This handler makes the scrap keep hold of the pointer. The track does the measuring.
         on.pointermove={}
-        on.pointerup={session.let_go(event.id)}
-        on.pointercancel={session.lose_hold(event.id)}
+        on.pointerup={dragging.let_go(event.id)}
+        on.pointercancel={dragging.lose_hold(event.id)}
         // If a menu opens during a drag, there's neither a release nor a cancel.
-        on.lostpointercapture={session.lose_hold(event.id)}
+        on.lostpointercapture={dragging.lose_hold(event.id)}
       >
         <Strip frames={List.filled_by(place.length(), i => scrap.frame_at(place.start + i))}/>
         for at in place.start..place.end {

@@ -1,4 +1,5 @@
 // The player's moves, and what's shown or played after each.
+import ./hinting
 import ./hold { Grip, pulled }
 import ./playback
 import ./scrap { Place, Scrap }
@@ -34,7 +35,7 @@ pub fn put(lane: Int, take changed: Scrap, part_to_show: Grip?) {
 }
 
 pub fn start_over() {
-  session.unmark()
+  hinting.unmark()
   apply_and_show(:put_all(session.puzzle.scraps))
 }
 

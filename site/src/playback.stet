@@ -1,6 +1,7 @@
 // What's playing, and the marks that the tape has earned by being played.
 import widgets/toasts
 import ./following
+import ./hinting
 import ./program { Bookmark, Cue, Program }
 import ./scrap { Frame }
 import ./selection
@@ -28,7 +29,7 @@ fn mark_at(at: Int) -> Verdict? {
 }
 
 pub fn play(chosen: Program) {
-  session.dismiss_hint()
+  hinting.dismiss()
   if chosen is :tape(_) { following.start() }
   perform(chosen)
 }

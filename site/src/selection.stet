@@ -1,4 +1,5 @@
 // The scrap that the tools and the keys work on, and the focus that goes with it.
+import ./dragging
 import ./session
 import ./viewport
 
@@ -10,7 +11,7 @@ pub fn select_and_show(chosen: Int) {
   select(chosen)
 
   // Scrolling during a drag would pull the lane under the pointer, and so move the held scrap.
-  if session.held is none { viewport.show(@lane, :middle) }
+  if dragging.held is none { viewport.show(@lane, :middle) }
 }
 
 // Up and Down bring the focus to the selected scrap, wherever it was.

@@ -3,6 +3,7 @@
 import json
 import test_tabs { BrowserTab, css, open_tab }
 import ./helpers { FakeSpeaker, stored_shelf }
+import ./hold { Grip, pulled }
 import ./shelf { Work }
 import ./speaker { Speaker }
 

@@ -1,6 +1,7 @@
 // The buttons that work on the selected scrap, and the hints. They stay on the screen as it
 // scrolls.
 import icons { Icon }
+import ./hinting
 import ./hold { Grip }
 import ./moves
 import ./playback
@@ -12,11 +13,11 @@ pub view Tools() {
 
   <section
     class="tools take-{scrap.recording.take_number}"
-    class.with-hint={session.fresh_hint is not none}
+    class.with-hint={hinting.sentence is not none}
     aria-label="Tools"
   >
     <p class="hint" role="status">
-      if session.fresh_hint is some(sentence) { {sentence} }
+      if hinting.sentence is some(sentence) { {sentence} }
     </p>
     <p class="chosen">
       <b>"Take {session.names[selection.lane]}"</b>
@@ -36,8 +37,8 @@ pub view Tools() {
     <Stepper label="Trim start" grip={:start}/>
     <Stepper label="Trim end" grip={:end}/>
     <div class="history">
-      if session.has_hint {
-        <button class="ask" on.click={session.take_hint()}>
+      if hinting.has_hint {
+        <button class="ask" on.click={hinting.take_hint()}>
           <Icon name={icons.lightbulb}/>"Hint"
         </button>
       } else {
