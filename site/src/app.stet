@@ -10,6 +10,7 @@ import ./keys
 import ./picker { Picker }
 import ./playback
 import ./session
+import ./space_bar
 import ./speaker { Speaker, WebAudio }
 import ./synth
 import ./tools { Tools }
@@ -36,8 +37,8 @@ view Page() {
   <main
     class="dark"
     class.with-notes={@shows_notes.value}
-    on.keydown={keys.press(event)}
-    on.keyup={keys.keep_space_from_clicked_control(event)}
+    on.keydown={if space_bar.press(event) == :game { keys.press(event) }}
+    on.keyup={space_bar.release(event)}
   >
     <header class="top">
       <div class="intro">

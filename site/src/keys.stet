@@ -1,5 +1,4 @@
 // The keyboard shortcuts.
-import browser
 import widgets/shortcuts { Command }
 import ./dragging
 import ./moves
@@ -29,33 +28,7 @@ pub const commands = Shortcut.all.map(id => Command { id, label: id.label, keys:
 
 var listener = shortcuts.Listener()
 
-// A click or a tap leaves the focus on its control, for Enter and Tab to go on from. That control
-// doesn't get Space, which only presses one that Tab has reached since.
-var has_clicked_since_tab = false
-
-// The page's own handlers don't hear a click in a dialog, such as the one that closes it.
-task notice_clicks {
-  document.on_pointerdown(_ => @has_clicked_since_tab = true, capture: true)
-}
-
-// A dialog keeps its own keys.
-fn is_space_on_control(event: KeyEvent) -> Bool {
-  event.key == " " and not Window.find(":is(button, input):focus:not(dialog *)", "").is_empty()
-}
-
-// A browser may act on either Space's press or its release.
-pub fn keep_space_from_clicked_control(event: KeyEvent) {
-  if @has_clicked_since_tab and is_space_on_control(event) { event.prevent_default() }
-}
-
 pub fn press(event: KeyEvent) {
-  // With one of these held, Tab goes to another window or browser tab.
-  if event.key == "Tab" and not (event.alt or event.ctrl or event.meta) {
-    @has_clicked_since_tab = false
-  }
-
-  if not @has_clicked_since_tab and is_space_on_control(event) { return }
-  keep_space_from_clicked_control(event)
   shortcut = @listener.press(event, commands) else return
   is_toggle = shortcut is :play | :listen | :compare | :turn | :lay
   if not (is_toggle and event.repeat) { run(shortcut) }
