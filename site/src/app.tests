@@ -97,7 +97,7 @@ test "Fewest and the star outlast Start over and a reload, and leave a phone its
   expect not tab.has_text(css("#card"), "Fewest") and not has_star(tab)
   helpers.click_times(tab, "Hint", 6)
   expect figures(tab) == ["Splices", "3", "Par", "3", "Best", "3", "Fewest", "3"]
-  expect helpers.verdict(tab)
+  expect helpers.score_sentence(tab)
     == "It took 3 splices, right on par. It can't be done in fewer. You had 6 hints."
   expect has_star(tab) and not tab.is_visible("Hint")
   tab.click("Start over")
@@ -111,7 +111,7 @@ test "Fewest and the star outlast Start over and a reload, and leave a phone its
 test "a phone keeps its four lanes with the longest number, a star and the card's longest words" {
   tab = on_a_phone(each(false, true))
   helpers.load_wordiest_song(tab)
-  expect has_star(tab) and helpers.verdict(tab).starts_with("It took just 8 splices")
+  expect has_star(tab) and helpers.score_sentence(tab).starts_with("It took just 8 splices")
   expect_four_lanes(tab, css("h1"))
 }
 

@@ -20,7 +20,7 @@
 .mat.crowded { --lane-height: 42px }
 
 .tape { height: 60px }
-/* This hides the ends of the splices and the mark that scroll under it. */
+/* This hides the ends of the splices and the highlight that scroll under it. */
 .tape .margin { box-shadow: 0 -8px var(--mat), 0 6px var(--mat) }
 .tape button { width: 100%; height: 48px; padding-inline: 4px; font-weight: 700 }
 .tape button :global(svg) { fill: currentColor }
@@ -40,8 +40,8 @@
   transform: translateX(-50%) skewX(-6deg);
 }
 
-/* A frame around the marked stretch. It lies under the splices, and stands out beyond their ends so
-   that it shows even on a single beat between two of them. */
+/* The highlight is a frame around its stretch. It lies under the splices, and stands out beyond their
+   ends so that it shows even on a single beat between two of them. */
 .stretch {
   position: absolute;
   inset-block: -10px -8px;

@@ -62,7 +62,7 @@ view Tape() {
     <div class="track" role="presentation" on.click={play_from(event)}>
       <span class="blank">"Your tape"</span>
       <Strip frames={session.frames}/>
-      if hinting.marked?.stretch is some(stretch) {
+      if hinting.highlight?.stretch is some(stretch) {
         <div
           class="stretch"
           role="img"

@@ -19,6 +19,6 @@ pub fn skip_songs(count: Int) {
 fn open(level: Level, number: SongNumber) {
   playback.eject()
   selection.select(0)
-  hinting.unmark()
+  hinting.clear_highlight()
   session.load_song(level, number)
 }

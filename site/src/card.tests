@@ -1,7 +1,7 @@
 import test_tabs { BrowserTab, css, open_tab, role, wait }
 import ./helpers {
   FakeSpeaker, arrange, click_times, figures, finish, has_star, is_in_sight, jingle, open_at_size,
-  shows_on_screen, sound, span, verdict,
+  shows_on_screen, sound, span, score_sentence,
 }
 import ./keys { Shortcut }
 import ./speaker { Speaker }
@@ -281,7 +281,8 @@ test "Fewest is secret until a song has a Best, and there's a star only once Bes
   expect not tab.has_text(css("#card"), "Fewest") and not has_star(tab)
   tab.click("Hint")
   expect figures(tab) == ["Splices", "6", "Par", "6", "Best", "6", "Fewest", "5"]
-  expect verdict(tab) == "It took 6 splices, right on par. It can be done in 5. You had 10 hints."
+  expect score_sentence(tab)
+    == "It took 6 splices, right on par. It can be done in 5. You had 10 hints."
   expect not has_star(tab)
 
   tab.click("Jingle")

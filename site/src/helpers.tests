@@ -65,7 +65,7 @@ pub fn span(tab: BrowserTab, take_number: Int) -> Text {
 pub fn figures(tab: BrowserTab) -> List<Text> { tab.texts(css("#card dt, #card dd")) }
 
 // What the card says of a finished tape.
-pub fn verdict(tab: BrowserTab) -> Text {
+pub fn score_sentence(tab: BrowserTab) -> Text {
   tab.texts(css("#card p"))[0].strip_prefix("One clean song! ")
     else panic("the tape isn't finished")
 }

@@ -13,10 +13,11 @@ pub live has_hint = session.score != session.fewest
 // A hint is explained until the player next moves or plays something.
 pub var sentence: Text? = none
 
-// The stretch that a hint has pointed out, and how many splices the tape had then.
-pub data Marked { stretch: Stretch, splices: Int }
+// The stretch that a hint has pointed out, and how many splices the tape had then. The page's own
+// words call it "marked for a recut", but in the code a mark is always a heard beat's verdict.
+pub data Highlight { stretch: Stretch, splices: Int }
 
-pub var marked: Marked? = none
+pub var highlight: Highlight? = none
 
 // Only a hint reads this, so no move waits for it, and a stretch's second hint doesn't search
 // again.
@@ -37,11 +38,11 @@ fn mend() {
   }
 }
 
-// A stretch's first hint only marks it, and leaves the player to cut it.
+// A stretch's first hint only highlights it, and leaves the player to cut it.
 fn tighten(splices: Int) {
   stretch = @loose_stretch else return
   session.count_hint()
-  if @marked?.stretch == stretch {
+  if @highlight?.stretch == stretch {
     tighter = recut(session.song, session.settled, stretch)
     saving = (splices - tape.splices(tighter, session.length).size).with_noun("splice", "splices")
     session.apply(:put_all(tighter))
@@ -50,7 +51,7 @@ fn tighten(splices: Int) {
   } else {
     // Scrolling would move a scrap that's held.
     dragging.cancel()
-    @marked = Marked { stretch, splices }
+    @highlight = Highlight { stretch, splices }
     @sentence = "{stretch.name()} can be cut with fewer splices."
   }
 
@@ -59,10 +60,10 @@ fn tighten(splices: Int) {
 
 pub fn dismiss() { @sentence = none }
 
-pub fn unmark() { @marked = none }
+pub fn clear_highlight() { @highlight = none }
 
-pub fn unmark_if_beaten() {
-  if @marked is some(mark) and session.score is some(splices) and splices < mark.splices {
-    unmark()
+pub fn clear_highlight_if_beaten() {
+  if @highlight is some(it) and session.score is some(splices) and splices < it.splices {
+    clear_highlight()
   }
 }

@@ -35,7 +35,7 @@ pub fn put(lane: Int, take changed: Scrap, part_to_show: Grip?) {
 }
 
 pub fn start_over() {
-  hinting.unmark()
+  hinting.clear_highlight()
   apply_and_show(:put_all(session.puzzle.scraps))
 }
 

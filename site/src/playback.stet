@@ -62,8 +62,8 @@ action perform(chosen: Program) {
 task carry_the_bookmark {
   restart on session.scraps
 
-  if @playing is some(program) and @bookmark is some(mark) {
-    @bookmark = program.carry(mark, session.scraps)
+  if @playing is some(program) and @bookmark is some(bookmark) {
+    @bookmark = program.carry(bookmark, session.scraps)
   }
 }
 

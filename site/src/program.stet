@@ -108,28 +108,30 @@ spec fn is_only_slid(before: Place, after: Place) -> Bool {
     and after.is_backward == before.is_backward
 }
 
-pub fn Program.carry(self, mark: Bookmark, moved: [Scrap]) -> Bookmark {
+// Brings a bookmark up to date after a move, so that what's playing goes on from the right beat.
+// Only Listen's ever moves, since it follows a scrap and not the tape.
+pub fn Program.carry(self, bookmark: Bookmark, moved: [Scrap]) -> Bookmark {
   claim result.scraps == moved
 
   // The tape and Compare keep their place on the tape.
-  claim if self is not :alone(_) { result.at == mark.at }
+  claim if self is not :alone(_) { result.at == bookmark.at }
 
   // However far its scrap is slid, Listen stays at the same beat of that scrap.
-  claim if self is :alone(lane) and is_only_slid(mark.scraps[lane].place, moved[lane].place) {
-    result.at - moved[lane].place.start == mark.at - mark.scraps[lane].place.start
+  claim if self is :alone(lane) and is_only_slid(bookmark.scraps[lane].place, moved[lane].place) {
+    result.at - moved[lane].place.start == bookmark.at - bookmark.scraps[lane].place.start
   }
 
   // After any other move, Listen keeps its place on the tape too.
   claim every move: Move {
     if self is :alone(lane)
         and move is not :slide(_)
-        and moved[lane] == mark.scraps[lane].after(move) {
-      result.at == mark.at
+        and moved[lane] == bookmark.scraps[lane].after(move) {
+      result.at == bookmark.at
     }
   }
 
-  slid = if self is :alone(lane) { moved[lane].slid_since(mark.scraps[lane]) } else { 0 }
-  Bookmark { at: mark.at + slid, scraps: moved }
+  slid = if self is :alone(lane) { moved[lane].slid_since(bookmark.scraps[lane]) } else { 0 }
+  Bookmark { at: bookmark.at + slid, scraps: moved }
 }
 
 fn in_both_ears(at: Int, frame: Frame?) -> Cue { Cue { at, left: frame, right: frame } }

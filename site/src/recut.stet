@@ -2,7 +2,7 @@
 import ./fewest { cut_of, finishes_with, has_all_right, plays, right_pieces }
 import ./plan { Piece, can_be_laid, has_plan, keeps_to, passages_from, tightest_plans }
 import ./rearrange { with_fewest_changes }
-import ./scrap { Scrap }
+import ./scrap { Scrap, span_in_words }
 import ./song { Song }
 import ./tape { is_finished, is_on_top, splice_count }
 
@@ -11,10 +11,7 @@ pub data Stretch { start: Int, end: Int } where 0 <= start < end
 
 pub fn Stretch.length(self) -> Int { @end - @start }
 
-// People count beats from 1.
-pub fn Stretch.name(self) -> Text {
-  if @length() == 1 { "Beat {@end}" } else { "Beats {@start + 1} to {@end}" }
-}
+pub fn Stretch.name(self) -> Text { span_in_words("Beat", @start, @end) }
 
 fn Stretch.has(self, at: Int) -> Bool { @start <= at < @end }
 

@@ -33,9 +33,12 @@ pub fn Place.fits(self, size: Int, tape_length: Int) -> Bool {
 
 pub fn Place.length(self) -> Int { @end - @start }
 
-// People count beats from 1.
-pub fn Place.span(self) -> Text {
-  if @length() == 1 { "beat {@end}" } else { "beats {@start + 1} to {@end}" }
+pub fn Place.span(self) -> Text { span_in_words("beat", @start, @end) }
+
+// Words the beats from `start` up to `end` as people count them, from 1. `noun` is "beat", or
+// "Beat" to begin a sentence.
+pub fn span_in_words(noun: Str, start: Int, end: Int) -> Text {
+  if end - start == 1 { "{noun} {end}" } else { "{noun}s {start + 1} to {end}" }
 }
 
 pub fn Scrap.size(self) -> Int { @recording.chatter.size }
@@ -100,9 +103,10 @@ fn Scrap.place_after(self, move: Move) -> Place {
   }
 }
 
-// How far right the scrap has slid since it lay as `before`, leaving aside any trim and a turn
-// after that.
+// Gives the number of beats that the scrap has slid since it lay as `before`, which is negative for
+// a slide to the left. A trim or a turn counts for nothing.
 pub fn Scrap.slid_since(self, before: Scrap) -> Int {
+  // A trim leaves `left` alone. A turn can move it, and so is taken back first.
   is_turned = @place.is_backward != before.place.is_backward
   unturned = if is_turned { @place_after(:reverse) } else { @place }
   unturned.left - before.place.left

@@ -51,7 +51,7 @@ pub fn apply(change: Change) {
   places = @settled.map(scrap => scrap.place)
   dragging.cancel()
   if places != @work.places { hinting.dismiss() }
-  hinting.unmark_if_beaten()
+  hinting.clear_highlight_if_beaten()
   @saved.record_work(@level, @number, places, @score)
 }
 
@@ -75,5 +75,5 @@ fn load_work() {
   @history.clear()
   dragging.cancel()
   hinting.dismiss()
-  hinting.unmark_if_beaten()
+  hinting.clear_highlight_if_beaten()
 }

@@ -3,7 +3,7 @@ import json
 import test_tabs { BrowserTab, css, open_tab, wait }
 import ./helpers {
   FakeSpeaker, arrange, clearance, click_times, figures, has_star, is_in_sight, open_at_size,
-  shows_on_screen, span, verdict, view_of,
+  shows_on_screen, span, score_sentence, view_of,
 }
 import ./level { Level }
 import ./puzzle { deal }
@@ -23,7 +23,7 @@ fn ask(tab: BrowserTab) -> Text {
   tab.texts(css(".hint"))[0]
 }
 
-fn marked(tab: BrowserTab) -> Text? {
+fn highlighted(tab: BrowserTab) -> Text? {
   if tab.count(css(".stretch")) == 0 { return none }
   tab.name_of(css(".stretch")).replace(": marked for a recut", "")
 }
@@ -38,33 +38,33 @@ fn takes_changed(before: [Scrap], after: [Scrap]) -> List<Text> {
   lanes_changed(before, after).map(lane => tape.names(before)[lane])
 }
 
-test "one hint marks a stretch and the next recuts it, as a single step for Undo and Redo" {
+test "one hint highlights a stretch and the next recuts it, as a single step for Undo and Redo" {
   set_time_limit(120s)
   tab = open_at_size("Single", 1280, 800)
   click_times(tab, "Hint", 10)
   at_par = saved_scraps(tab)
-  expect marked(tab) is none
+  expect highlighted(tab) is none
   expect ask(tab) == "Beats 28 to 39 can be cut with fewer splices."
-  expect marked(tab) == "Beats 28 to 39" and saved_scraps(tab) == at_par and not has_star(tab)
+  expect highlighted(tab) == "Beats 28 to 39" and saved_scraps(tab) == at_par and not has_star(tab)
 
   expect ask(tab) == "Beats 28 to 39 are recut, saving 1 splice."
   tighter = saved_scraps(tab)
   heard =
     List.filled_by(8, i => tape.names(tighter)[tape.lane_at(tighter, 29 + i) else panic("no gaps")])
   expect heard == ["4", "4", "4", "4", "1b", "1b", "1b", "1b"]
-  expect verdict(tab)
+  expect score_sentence(tab)
     == "It took just 5 splices, which is 1 under par. It can't be done in fewer. You had 12 hints."
-  expect has_star(tab) and marked(tab) is none and not tab.is_visible("Hint")
+  expect has_star(tab) and highlighted(tab) is none and not tab.is_visible("Hint")
 
   tab.click("Undo")
-  expect saved_scraps(tab) == at_par and has_star(tab) and marked(tab) is none
+  expect saved_scraps(tab) == at_par and has_star(tab) and highlighted(tab) is none
   expect figures(tab) == ["Splices", "6", "Par", "6", "Best", "5", "Fewest", "5"]
   expect not tab.has_text(css(".hint"), "recut")
   expect ask(tab) == "Beats 28 to 39 can be cut with fewer splices." and saved_scraps(tab) == at_par
 
-  // Marking added no step, so the recut is still there to redo.
+  // Highlighting added no step, so the recut is still there to redo.
   tab.click("Redo")
-  expect saved_scraps(tab) == tighter and marked(tab) is none
+  expect saved_scraps(tab) == tighter and highlighted(tab) is none
 }
 
 test "on a phone, hints lead to Fewest, show each stretch, and leave the selection and the song" {
@@ -117,31 +117,31 @@ fn press_until(tab: BrowserTab, number: Int, key: Str, beats: Str) {
 }
 
 // Takes 1b, 3 and 5 are scraps 2, 4 and 7.
-test "the mark stays while the player tries things, until they finish in fewer splices" {
+test "the highlight stays while the player tries things, until they finish in fewer splices" {
   set_time_limit(120s)
   tab = open_second("Single")
   click_times(tab, "Hint", 11)
-  expect marked(tab) == "Beats 29 to 32" and tab.has_text(css(".hint"), "29 to 32")
+  expect highlighted(tab) == "Beats 29 to 32" and tab.has_text(css(".hint"), "29 to 32")
   tab.click("Stop")
   tab.click("Play tape")
   tab.click("Stop")
   expect not tab.has_text(css(".hint"), "29 to 32")
   press_until(tab, 7, "s", "beats 35 to 39")
   press_until(tab, 2, "a", "beats 31 to")
-  expect not tab.is_visible("One clean song!") and marked(tab) == "Beats 29 to 32"
+  expect not tab.is_visible("One clean song!") and highlighted(tab) == "Beats 29 to 32"
   press_until(tab, 4, "f", "to 30")
-  expect verdict(tab).starts_with("It took just 5 splices") and has_star(tab)
-  expect marked(tab) is none
+  expect score_sentence(tab).starts_with("It took just 5 splices") and has_star(tab)
+  expect highlighted(tab) is none
 }
 
-test "a single beat is marked and recut, and only the scrap in the way changes" {
+test "a single beat is highlighted and recut, and only the scrap in the way changes" {
   set_time_limit(120s)
   tab = open_tab("/")
   click_times(tab, "Hint", 6)
   arrange(tab, 2, slide: 2)
   expect span(tab, 2) == "beats 13 to 20"
   press_until(tab, 2, "d", "beat 13")
-  expect verdict(tab)
+  expect score_sentence(tab)
     == "It took 5 splices, which is 2 over par. It can be done in 3. You had 6 hints."
   before = saved_scraps(tab)
   expect ask(tab) == "Beat 13 can be cut with fewer splices."
@@ -149,13 +149,13 @@ test "a single beat is marked and recut, and only the scrap in the way changes" 
   expect takes_changed(before, saved_scraps(tab)) == ["2"]
 }
 
-test "the earlier of two stretches comes first, and a reload forgets the mark" {
+test "the earlier of two stretches comes first, and a reload forgets the highlight" {
   set_time_limit(120s)
   tab = open_second("Extended")
   click_times(tab, "Hint", 15)
-  expect marked(tab) == "Beats 22 to 25"
+  expect highlighted(tab) == "Beats 22 to 25"
   tab.reload()
-  expect marked(tab) is none
+  expect highlighted(tab) is none
   expect ask(tab) == "Beats 22 to 25 can be cut with fewer splices."
   expect ask(tab) == "Beats 22 to 25 are recut, saving 1 splice." and figures(tab)[1] == "8"
   expect ask(tab) == "Beats 55 to 58 can be cut with fewer splices."
@@ -176,43 +176,43 @@ fn open_at_par(level: Level, width: Int = 1280, height: Int = 800) -> BrowserTab
   tab
 }
 
-test "Start over and opening another song take the mark away, and it doesn't come back" {
+test "Start over and opening another song take the highlight away, and it doesn't come back" {
   tab = open_at_par(:single)
   tab.click("Hint")
-  expect marked(tab) == "Beats 28 to 39"
+  expect highlighted(tab) == "Beats 28 to 39"
   for control in each(
     ["Start over", "Undo"],
     ["Next song", "Previous song"],
     ["Jingle", "Single"],
   ) {
     tab.click(control)
-    expect marked(tab) is none
+    expect highlighted(tab) is none
   }
 
   expect ask(tab) == "Beats 28 to 39 can be cut with fewer splices."
 }
 
-test "another tab takes the mark away only by finishing in fewer splices" {
+test "another tab takes the highlight away only by finishing in fewer splices" {
   tab = open_at_par(:single)
   tab.click("Hint")
   dealt = deal(:single, 1)
   save(tab, :single, dealt.scraps)
-  expect marked(tab) == "Beats 28 to 39" and not tab.has_text(css(".hint"), "Beats")
+  expect highlighted(tab) == "Beats 28 to 39" and not tab.has_text(css(".hint"), "Beats")
   save(tab, :single, fewest.tightest_tape(dealt.song, dealt.scraps))
-  expect marked(tab) is none and has_star(tab)
+  expect highlighted(tab) is none and has_star(tab)
 }
 
-test "the mark outlasts the hints that mend a spoiled tape, and its next hint recuts it" {
+test "the highlight outlasts the hints that mend a spoiled tape, and its next hint recuts it" {
   tab = open_at_par(:single)
   tab.click("Hint")
   tab.click("Take 1a is on the tape")
   expect not tab.is_visible("One clean song!")
   tab.click("Hint")
-  expect tab.is_visible("One clean song!") and marked(tab) == "Beats 28 to 39"
+  expect tab.is_visible("One clean song!") and highlighted(tab) == "Beats 28 to 39"
   expect ask(tab) == "Beats 28 to 39 are recut, saving 1 splice."
 }
 
-test "a hint marks another stretch in place of the old one, and Undo can then beat that" {
+test "a hint highlights another stretch in place of the old one, and Undo can then beat that" {
   set_time_limit(120s)
   tab = open_at_par(:single)
   tab.click("Hint")
@@ -224,11 +224,11 @@ test "a hint marks another stretch in place of the old one, and Undo can then be
   untidy[spare] = untidy[spare].after(:trim_end(0))
   save(tab, :single, untidy)
   tab.click("Take {tape.names(untidy)[spare]} is on the tape")
-  expect figures(tab)[1] == "7" and marked(tab) == "Beats 28 to 39"
+  expect figures(tab)[1] == "7" and highlighted(tab) == "Beats 28 to 39"
   tab.click("Hint")
-  expect marked(tab) == "Beat {untidy[spare].place.end}"
+  expect highlighted(tab) == "Beat {untidy[spare].place.end}"
   tab.click("Undo")
-  expect figures(tab)[1] == "6" and marked(tab) is none
+  expect figures(tab)[1] == "6" and highlighted(tab) is none
 }
 
 test "a tape that's playing goes on with the new cut, whose beats are ticked as they're heard" {
@@ -267,7 +267,7 @@ test "neither hint starts the sound, nor stops Compare" {
   expect tab.attribute("Compare", "aria-pressed") == "{is_comparing}"
 }
 
-// Where Single 1's beats 28 to 39 are, whether they're marked or not.
+// Where Single 1's beats 28 to 39 are, whether they're highlighted or not.
 fn room_around_stretch(tab: BrowserTab) -> helpers.Clearance {
   room = clearance(tab, css(".tape .track"))
   beat = tab.bounding_box(css(".tape .track")).width / 48.0
@@ -286,26 +286,26 @@ test "each hint moves the view just enough to show the stretch, or its start if 
     expect (room.left + room.right < 0.0) == (width == 200)
     expect 0.0 <= (if width == 260 and direction < 0.0 { room.right } else { room.left }) < 1.0
 
-    // The mark reaches 23 pixels above the tape, and 8 below.
+    // The highlight reaches 23 pixels above the tape, and 8 below.
     expect 0.0 <= (if direction < 0.0 { room.below - 8.0 } else { room.above - 23.0 }) < 1.0
   }
 }
 
-test "the mark spans its beats, under the splices and clear of the beats' marks" {
+test "the highlight spans its beats, under the splices and clear of the beats' marks" {
   tab = open_at_par(:single, width: each(390, 1280))
   tab.click("Play from beat 29")
   wait(1s)
   tab.click("Hint")
-  (mark, room) = (clearance(tab, css(".stretch")), room_around_stretch(tab))
-  expect (mark.left - room.left).abs() < 0.1 and (mark.right - room.right).abs() < 0.1
+  (highlight, room) = (clearance(tab, css(".stretch")), room_around_stretch(tab))
+  expect (highlight.left - room.left).abs() < 0.1 and (highlight.right - room.right).abs() < 0.1
   expect clearance(tab, css(".stretch svg")).above == room.above - 23.0
-  expect mark.below == room.below - 8.0
+  expect highlight.below == room.below - 8.0
   box = tab.bounding_box(css(".stretch"))
   expect box.y + box.height <= tab.bounding_box(css(".marks > :nth-child(29) svg")).y
   expect tab.count(css(".stretch ~ .splice")) == 6
 }
 
-test "a hint that marks a stretch during a drag puts the held scrap back" {
+test "a hint that highlights a stretch during a drag puts the held scrap back" {
   tab = open_at_par(:single)
   before = span(tab, 1)
   tab.point_at(helpers.scrap(1), 50.0, 15.0)
@@ -314,5 +314,5 @@ test "a hint that marks a stretch during a drag puts the held scrap back" {
   expect span(tab, 1) != before
   tab.press_in("Hint", "enter")
   tab.pointer_up()
-  expect span(tab, 1) == before and marked(tab) == "Beats 28 to 39" and tab.is_disabled("Undo")
+  expect span(tab, 1) == before and highlighted(tab) == "Beats 28 to 39" and tab.is_disabled("Undo")
 }

@@ -4,9 +4,10 @@ import ./hold { Grip }
 import ./recut { Stretch }
 import ./sight { Extent, jump_for, parts_per_pixel, scroll_for }
 
-// How many pixels a stretch's mark reaches above and below the tape. bench.css draws it to match.
-const mark_above = 23.0
-const mark_below = 8.0
+// How many pixels a stretch's highlight reaches above and below the tape. bench.css draws it to
+// match.
+const highlight_above = 23.0
+const highlight_below = 8.0
 
 // `grip` is the part of the scrap that's being moved.
 pub action show(lane: Int, grip: Grip) {
@@ -17,14 +18,14 @@ pub action show(lane: Int, grip: Grip) {
   scroll_to(extent(scrap.left, scrap.right), extent(scrap.top, scrap.bottom), grip == :end)
 }
 
-// This measures the tape, since the stretch's mark has usually gone once it's been recut.
+// This measures the tape, since the stretch's highlight has usually gone once it's been recut.
 pub action show_stretch(stretch: Stretch, tape_length: Int) {
   restart if running
 
   await next_draw()
   track = box_of(".tape .track")
   wide = beats_of(track, stretch.start, stretch.end, tape_length)
-  scroll_to(wide, extent(track.top - mark_above, track.bottom + mark_below), false)
+  scroll_to(wide, extent(track.top - highlight_above, track.bottom + highlight_below), false)
 }
 
 pub fn show_card() { Window.scroll_into_view("card") }
