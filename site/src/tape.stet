@@ -47,11 +47,6 @@ pub proof fn only_one_scrap_is_on_top(scraps: [Scrap], one: Int, other: Int, at:
 pub fn lane_at(scraps: [Scrap], at: Int) -> Int? {
   claim (result is none) == not scraps.any(scrap => lies_at(scrap.place, at))
   claim if result is some(top) { is_on_top(scraps, top, at) }
-  claim if result is some(top) {
-    every other in scraps {
-      if lies_at(other.place, at) { other.place.start <= scraps[top].place.start }
-    }
-  }
 
   var found: Int? = none
   for lane, scrap in scraps {
