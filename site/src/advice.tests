@@ -16,7 +16,7 @@ test "the advice follows what's been done and heard" {
   set_time_limit(120s)
   tab = open_tab("/")
   expect says(tab, "Play take 1, which has the opening.")
-  arrange(tab, 4, slide: -1)
+  arrange(tab, "4", slide: -1)
   expect says(tab, "blank at beat 26.")
   play_three_bars(tab)
   expect says(tab, "Take 4 is running backward.")
@@ -25,10 +25,10 @@ test "the advice follows what's been done and heard" {
   expect says(tab, "Take 4 has the wrong notes at beat 11.")
   tab.click("Compare")
   expect says(tab, "Take 4 is in your right ear")
-  arrange(tab, 4, slide: -7)
+  arrange(tab, "4", slide: -7)
   play_three_bars(tab)
   expect says(tab, "talks over beat 5. Drag an end of take 4")
-  arrange(tab, 4, trim: 3)
-  arrange(tab, 3, slide: 13)
+  arrange(tab, "4", trim: 3)
+  arrange(tab, "3", slide: 13)
   expect says(tab, "Every beat is covered.")
 }

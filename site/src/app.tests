@@ -23,7 +23,7 @@ test "the notes show only when they're asked for, and the choice is remembered" 
 
 test "a scrap is drawn from the beats that it has, in the order that they'd play" {
   tab = open_tab("/")
-  helpers.arrange(tab, 4, trim: 12)
+  helpers.arrange(tab, "4", trim: 12)
   frames = [5, 4, 3].map(beat => some(Frame {
     take_number: 4,
     beat,
@@ -37,7 +37,7 @@ test "a scrap is drawn from the beats that it has, in the order that they'd play
 
 test "the beats that another scrap covers are shaded" {
   tab = open_tab("/")
-  helpers.arrange(tab, 2, slide: -1)
+  helpers.arrange(tab, "2", slide: -1)
   expect tab.count(css("#scrap-0 .covered")) == 3 and tab.count(css(".covered")) == 3
 }
 
@@ -58,7 +58,7 @@ test "nothing that's pressed at random breaks the page" {
 test "what's trimmed off is still drawn, as it was" {
   tab = open_tab("/")
   whole = tab.attribute(css("#scrap-3 .waveform"), "d")
-  helpers.arrange(tab, 4, trim: 3)
+  helpers.arrange(tab, "4", trim: 3)
   expect tab.attribute(css("#track-3 .offcuts .waveform"), "d") == whole
 }
 
@@ -120,7 +120,7 @@ test "on a phone, the card has room for a finished tape's words and buttons, so 
   tab = on_a_phone(each(false, true))
   before = tab.bounding_box(css(".top")).height
   helpers.click_times(tab, "Hint", 6)
-  helpers.arrange(tab, 2, slide: 2)
+  helpers.arrange(tab, "2", slide: 2)
   for _ in 0..5 { tab.press("d") }
   expect tab.has_text(css("#card p"), "2 over par. It can be done in 3. You had 6 hints.")
   expect tab.is_visible("Keep a copy") and tab.bounding_box(css(".top")).height == before

@@ -1,4 +1,4 @@
-// Most of these tests use Extended 1, whose takes 1a, 1b, 2a and so on to 5b are scraps 1 to 10.
+// Most of these tests use Extended 1.
 import test_tabs { BrowserTab, css }
 import ./helpers {
   FakeSpeaker, clearance, click_times, finish, is_in_sight, open_at_size, scrap, span, view_of,
@@ -8,40 +8,42 @@ import ./speaker { Speaker }
 
 with test_tabs, Speaker = FakeSpeaker {}
 
-fn spans(tab: BrowserTab) -> List<Text> { List.filled_by(10, lane => span(tab, lane + 1)) }
+const names: List<Text> = ["1a", "1b", "2a", "2b", "3a", "3b", "4a", "4b", "5a", "5b"]
+
+fn spans(tab: BrowserTab) -> List<Text> { names.map(name => span(tab, name)) }
 
 test "a scrap stays in sight as it slides from one end of the tape to the other" {
   set_time_limit(120s)
   tab = open_at_size("Extended", 390, 800)
-  tab.focus(scrap(2))
-  expect span(tab, 2) == "beats 23 to 41"
+  tab.focus(scrap("1b"))
+  expect span(tab, "1b") == "beats 23 to 41"
   for _ in 0..23 {
     tab.click("Slide right")
-    expect is_in_sight(tab, scrap(2))
+    expect is_in_sight(tab, scrap("1b"))
   }
 
-  expect span(tab, 2) == "beats 46 to 64"
+  expect span(tab, "1b") == "beats 46 to 64"
   for _ in 0..45 {
     tab.press("left")
-    expect is_in_sight(tab, scrap(2))
+    expect is_in_sight(tab, scrap("1b"))
   }
 
-  expect span(tab, 2) == "beats 1 to 19"
+  expect span(tab, "1b") == "beats 1 to 19"
   tab.click("Undo")
-  expect span(tab, 2) == "beats 2 to 20"
+  expect span(tab, "1b") == "beats 2 to 20"
 }
 
 test "each scrap is in sight as Down selects it, and none of them moves" {
   set_time_limit(120s)
   tab = open_at_size("Extended", 390, 800)
   as_dealt = spans(tab)
-  tab.focus(scrap(1))
-  for number in 2..=10 {
+  tab.focus(scrap("1a"))
+  for name in names[1..] {
     tab.press("down")
-    expect tab.is_focused(scrap(number)) and is_in_sight(tab, scrap(number))
+    expect tab.is_focused(scrap(name)) and is_in_sight(tab, scrap(name))
   }
 
-  expect span(tab, 6) == "beats 17 to 27" and span(tab, 8) == "beats 29 to 44"
+  expect span(tab, "3b") == "beats 17 to 27" and span(tab, "4b") == "beats 29 to 44"
   expect spans(tab) == as_dealt and tab.is_disabled("Undo")
 }
 
@@ -57,18 +59,18 @@ test "pressing and dragging a scrap leaves the view alone" {
   tab = open_at_size("Extended", 390, 800)
   tab.scroll_by(css("h1"), 0.0, 150.0)
   before = view_of(tab)
-  expect span(tab, 3) == "beats 24 to 34" and not is_in_sight(tab, scrap(3))
+  expect span(tab, "2a") == "beats 24 to 34" and not is_in_sight(tab, scrap("2a"))
   point_at_take_2a(tab, 27.0)
   tab.pointer_down()
   point_at_take_2a(tab, 28.0)
   tab.pointer_up()
-  expect span(tab, 3) == "beats 25 to 35" and view_of(tab) == before
+  expect span(tab, "2a") == "beats 25 to 35" and view_of(tab) == before
 }
 
 // A window so short that the page can scroll take 2a away in either direction.
 fn with_take_2a_selected() -> BrowserTab {
   tab = open_at_size("Extended", 390, 380)
-  tab.focus(scrap(3))
+  tab.focus(scrap("2a"))
 
   // This leaves a move to undo, one to redo, and room to move each end either way.
   for key in ["s", "d", "right", "right", "ctrl+z"] { tab.press(key) }
@@ -103,7 +105,7 @@ test "each key that works on a scrap moves the view just enough, and the others 
   for shortcut in Shortcut.all {
     scroll_away(tab, direction)
     before = view_of(tab)
-    expect not is_in_sight(tab, scrap(3))
+    expect not is_in_sight(tab, scrap("2a"))
     tab.press(shortcut.keys.replace("mod", "ctrl"))
     if works_on_a_scrap(shortcut) {
       expect_just_in_sight(tab, css(".selected .scrap"), before)
@@ -125,9 +127,9 @@ test "each tool moves the view just enough, and leaves the sound and the history
   for i, tool in tools {
     scroll_away(tab, if i % 2 == 0 { -1.0 } else { 1.0 })
     before = view_of(tab)
-    expect not is_in_sight(tab, scrap(3))
+    expect not is_in_sight(tab, scrap("2a"))
     tab.press_in(tool, "enter")
-    expect_just_in_sight(tab, scrap(3), before)
+    expect_just_in_sight(tab, scrap("2a"), before)
   }
 
   expect Speaker.reset.calls.size == 1 and tab.attribute("Compare", "aria-pressed") == "true"
@@ -143,9 +145,9 @@ test "nothing moves while the scrap is in sight, even just above the tools" {
   set_time_limit(120s)
   tab = with_take_2a_selected()
   tab.scroll_by(css(".tape .margin"), 100.0, 0.0)
-  tab.scroll_by(css(".chosen"), 0.0, 2.0 - clearance(tab, scrap(3)).below.floor())
+  tab.scroll_by(css(".chosen"), 0.0, 2.0 - clearance(tab, scrap("2a")).below.floor())
   before = view_of(tab)
-  expect is_in_sight(tab, scrap(3)) and clearance(tab, scrap(3)).below < 4.0
+  expect is_in_sight(tab, scrap("2a")) and clearance(tab, scrap("2a")).below < 4.0
   for key in ["up", "down", "r", "left", "s", "f", "t"] {
     tab.press(key)
     expect view_of(tab) == before
@@ -162,9 +164,9 @@ test "Undo, Redo and Start over show the scrap that they move, though another is
   tab = with_take_2a_selected()
   for _ in 0..7 { tab.press("down") }
   before = view_of(tab)
-  expect not is_in_sight(tab, scrap(3))
+  expect not is_in_sight(tab, scrap("2a"))
   tab.press_in(each("Undo", "Redo", "Start over"), "enter")
-  expect_just_in_sight(tab, scrap(3), before)
+  expect_just_in_sight(tab, scrap("2a"), before)
   expect tab.texts(css(".chosen b")) == ["Take 5b"]
 }
 
@@ -175,7 +177,7 @@ test "when Start over moves several scraps, it shows the selected one" {
   tab.press("r")
   scroll_away(tab, -1.0)
   tab.click("Start over")
-  expect is_in_sight(tab, scrap(10))
+  expect is_in_sight(tab, scrap("5b"))
 }
 
 test "a tick box or a Listen button shows the scrap that it selects" {
@@ -183,21 +185,21 @@ test "a tick box or a Listen button shows the scrap that it selects" {
   tab.press("tab")
   tab.focus(each("Take 3a is on the tape", "Listen to take 3a"))
   before = view_of(tab)
-  expect not is_in_sight(tab, scrap(5))
+  expect not is_in_sight(tab, scrap("3a"))
   tab.press("space")
-  expect_just_in_sight(tab, scrap(5), before)
+  expect_just_in_sight(tab, scrap("3a"), before)
 }
 
 test "a scrap that's too wide shows the end that's being trimmed, or else its start" {
   set_time_limit(120s)
   tab = open_at_size("Extended", 240, 800)
-  tab.focus(scrap(1))
+  tab.focus(scrap("1a"))
   for (key, shows_end) in [
     ("down", false), ("d", true), ("ctrl+z", true), ("s", false), ("ctrl+z", false), ("f", true),
     ("right", false), ("d", true), ("r", false), ("f", true), ("a", false),
   ] {
     tab.press(key)
-    room = clearance(tab, scrap(2))
+    room = clearance(tab, scrap("1b"))
     expect room.left + room.right < 0.0 and room.below >= 0.0
     expect 0.0 <= (if shows_end { room.right } else { room.left }) < 1.0
   }
@@ -213,7 +215,7 @@ test "a key that selects another scrap during a drag moves neither the view nor 
   expect view_of(tab) == before
   point_at_take_2a(tab, 28.0)
   tab.pointer_up()
-  expect span(tab, 3) == "beats 25 to 35" and view_of(tab) == before
+  expect span(tab, "2a") == "beats 25 to 35" and view_of(tab) == before
 }
 
 test "a move that finishes the tape shows the card, and the next shows its scrap again" {
@@ -222,9 +224,9 @@ test "a move that finishes the tape shows the card, and the next shows its scrap
   finish(tab)
   card = tab.bounding_box(css("#card"))
   expect card.y >= 0.0 and card.y + card.height <= tab.bounding_box(css(".tools")).y
-  expect not is_in_sight(tab, scrap(5))
+  expect not is_in_sight(tab, scrap("5"))
   tab.press("s")
-  expect tab.is_visible("One clean song!") and is_in_sight(tab, scrap(5))
+  expect tab.is_visible("One clean song!") and is_in_sight(tab, scrap("5"))
 }
 
 test "Tab scrolls each control in a lane clear of the tools, and doesn't scroll for a tool" {

@@ -31,7 +31,7 @@ test "only the beats that are right are counted" {
 test "a finished tape can be spoiled, and finished again with more splices" {
   tab = open_tab("/")
   finish(tab)
-  arrange(tab, 2, slide: 1)
+  arrange(tab, "2", slide: 1)
   expect not tab.is_visible("One clean song!")
 
   // In its own place, take 2 plays two beats, and take 3 covers its chatter.
@@ -68,10 +68,10 @@ test "a copy that's kept in the middle of a drag is still the clean song" {
   set_time_limit(120s)
   tab = open_tab("/")
   click_times(tab, "Hint", 6)
-  tab.point_at(helpers.scrap(3), 100.0, 20.0)
+  tab.point_at(helpers.scrap("3"), 100.0, 20.0)
   tab.pointer_down()
-  tab.point_at(helpers.scrap(3), 200.0, 20.0)
-  expect span(tab, 3) == "beats 20 to 26"
+  tab.point_at(helpers.scrap("3"), 200.0, 20.0)
+  expect span(tab, "3") == "beats 20 to 26"
   tab.press_in("Keep a copy", "enter")
   expect_copy_of_song(tab)
 }
@@ -91,10 +91,10 @@ test "hints line a scrap up and then cut it, and are counted even if they're und
   tab = open_tab("/")
   tab.click("Hint")
   expect tab.is_visible("Take 4 was backward, and belongs here.")
-    and span(tab, 4) == "beats 4 to 18"
+    and span(tab, "4") == "beats 4 to 18"
   tab.click("Hint")
   expect tab.is_visible("Take 4 goes on the tape, cut like this.")
-    and span(tab, 4) == "beats 9 to 16"
+    and span(tab, "4") == "beats 9 to 16"
   tab.click("Undo")
   expect not tab.has_text(css(".hint"), "cut like this")
   click_times(tab, "Hint", 5)
@@ -141,7 +141,7 @@ test "whatever is playing, a hint is explained until a key moves a scrap or star
   playing = each(Shortcut.cancel, Shortcut.play, Shortcut.listen, Shortcut.compare)
   tab.press(playing.keys)
   tab.click("Hint")
-  tab.focus(helpers.scrap(4))
+  tab.focus(helpers.scrap("4"))
   saved = tab.stored(:unsent, "shelf")
 
   pressed = Shortcut.all[each(0..Shortcut.all.size)]
@@ -163,7 +163,7 @@ test "the tape starts by itself only on a move that finishes it" {
   tab = open_tab("/")
   finish(tab)
   tab.click("Stop")
-  arrange(tab, 2, trim: 1)
+  arrange(tab, "2", trim: 1)
   expect tab.is_visible("One clean song!") and tab.is_visible("Play tape")
   tab.click("Slide right")
   expect not tab.is_visible("One clean song!") and tab.is_visible("Play tape")
@@ -194,7 +194,7 @@ test "a slide that finishes the tape ends Listen, and plays the tape from beat 1
   click_times(tab, "Hint", 6)
   tab.click("Stop")
   tab.click("Slide left")
-  expect span(tab, 5) == "beats 23 to 31"
+  expect span(tab, "5") == "beats 23 to 31"
   tab.click("Listen to take 5")
   wait(one_beat * 2 + 150ms)
   sent = Speaker.play.calls.size
@@ -211,10 +211,10 @@ test "a drag that finishes the tape plays it and shows the card, once it's let g
   click_times(tab, "Hint", 6)
   tab.click("Stop")
   tab.click("Slide left")
-  tab.point_at(helpers.scrap(5), 100.0, 20.0)
+  tab.point_at(helpers.scrap("5"), 100.0, 20.0)
   tab.pointer_down()
-  tab.point_at(helpers.scrap(5), 132.0, 20.0)
-  expect span(tab, 5) == "beats 24 to 32" and tab.is_visible("Play tape")
+  tab.point_at(helpers.scrap("5"), 132.0, 20.0)
+  expect span(tab, "5") == "beats 24 to 32" and tab.is_visible("Play tape")
   expect tab.bounding_box(css("#card")).y < 0.0
   tab.pointer_up()
   expect tab.is_visible("Stop") and tab.bounding_box(css("#card")).y >= 0.0
@@ -223,7 +223,7 @@ test "a drag that finishes the tape plays it and shows the card, once it's let g
 test "a hint's scrap is on the same screen as its sentence and the Hint button" {
   tab = open_at_size("Jingle", 390, 800)
   tab.click("Hint")
-  expect is_in_sight(tab, helpers.scrap(4)) and shows_on_screen(tab, "Hint")
+  expect is_in_sight(tab, helpers.scrap("4")) and shows_on_screen(tab, "Hint")
   expect shows_on_screen(tab, css("p", text: "Take 4 was backward, and belongs here."))
 }
 

@@ -135,7 +135,7 @@ fn scroll_mat(tab: BrowserTab, pixels: F64) { tab.scroll_by(css(".tape .margin")
 test "Space starts a tape that's followed" {
   set_time_limit(120s)
   tab = open_phone()
-  tab.focus(helpers.scrap(1))
+  tab.focus(helpers.scrap("1a"))
   scroll_mat(tab, 2000.0)
   tab.press("space")
   expect playing_from(tab, 1).jumps(1, 2) == [(1, 1, 31)]
@@ -159,7 +159,7 @@ test "a click on the tape starts one that's followed, even on a beat that only p
 test "Compare and Listen aren't followed, even when they take over from the tape" {
   set_time_limit(120s)
   tab = open_phone()
-  tab.focus(helpers.scrap(1))
+  tab.focus(helpers.scrap("1a"))
   scroll_mat(tab, 2000.0)
   before = view_of(tab)
   if each(false, true) { tab.click("Play from beat 37") }
@@ -243,13 +243,13 @@ test "a finger that swipes the mat stops it following, and one that swipes the p
 test "a key or a tool that scrolls the mat to its scrap stops it following" {
   set_time_limit(120s)
   tab = open_phone()
-  tab.focus(helpers.scrap(1))
+  tab.focus(helpers.scrap("1a"))
   tape = play_from(tab, 25)
   tape.wait_for(33)
-  expect not is_in_sight(tab, helpers.scrap(1))
+  expect not is_in_sight(tab, helpers.scrap("1a"))
   if each(false, true) { tab.click("Slide right") } else { tab.press("r") }
   tape.wait_for(35)
-  expect is_in_sight(tab, helpers.scrap(1))
+  expect is_in_sight(tab, helpers.scrap("1a"))
 }
 
 test "a hint that scrolls the mat to its stretch stops it following" {
@@ -280,13 +280,13 @@ test "following waits while a scrap is held, and catches up when it's let go or 
   tab.pointer_down()
   point_along(tab, css("#track-0"), 9.0)
   tape.wait_for(33)
-  expect helpers.span(tab, 1) == "beats 2 to 17" and showing(tab) == (1, 31)
+  expect helpers.span(tab, "1a") == "beats 2 to 17" and showing(tab) == (1, 31)
 
   point_along(tab, css("#track-0"), 10.0)
   is_put_back = each(false, true)
   if is_put_back { tab.press("escape") }
   tab.pointer_up()
-  expect helpers.span(tab, 1) == if is_put_back { "beats 1 to 16" } else { "beats 3 to 18" }
+  expect helpers.span(tab, "1a") == if is_put_back { "beats 1 to 16" } else { "beats 3 to 18" }
   expect showing(tab) == (33, 63)
   tape.wait_for(64)
   expect showing(tab) == (34, 64)

@@ -56,10 +56,11 @@ pub fn marks(tab: BrowserTab) -> Text {
   letters
 }
 
-pub fn scrap(take_number: Int) -> Text { css("#scrap-{take_number - 1}") }
+// A scrap goes by its name on the page, such as "3" or "2a".
+pub fn scrap(name: Str) -> Text { css(".scrap[aria-label='Take {name}']") }
 
-pub fn span(tab: BrowserTab, take_number: Int) -> Text {
-  tab.attribute(scrap(take_number), "aria-valuetext") else panic("a scrap says where it is")
+pub fn span(tab: BrowserTab, name: Str) -> Text {
+  tab.attribute(scrap(name), "aria-valuetext") else panic("a scrap says where it is")
 }
 
 pub fn figures(tab: BrowserTab) -> List<Text> { tab.texts(css("#card dt, #card dd")) }
@@ -88,14 +89,8 @@ pub fn click_times(tab: BrowserTab, target: Str, times: Int) {
   for _ in 0..times { tab.click(target) }
 }
 
-pub fn arrange(
-  tab: BrowserTab,
-  take_number: Int,
-  turn: Bool = false,
-  slide: Int = 0,
-  trim: Int = 0,
-) {
-  tab.focus(scrap(take_number))
+pub fn arrange(tab: BrowserTab, name: Str, turn: Bool = false, slide: Int = 0, trim: Int = 0) {
+  tab.focus(scrap(name))
   if turn { tab.click("Turn around") }
   click_times(tab, if slide < 0 { "Slide left" } else { "Slide right" }, slide.abs())
   click_times(tab, "Trim start right", trim)
@@ -103,9 +98,9 @@ pub fn arrange(
 
 // This cuts at beats 6, 14 and 22, none of which the page's own answer does.
 pub fn finish(tab: BrowserTab) {
-  arrange(tab, 4, turn: true, slide: -8, trim: 3)
-  arrange(tab, 3, slide: 9, trim: 2)
-  arrange(tab, 5, turn: true, slide: 2, trim: 3)
+  arrange(tab, "4", turn: true, slide: -8, trim: 3)
+  arrange(tab, "3", slide: 9, trim: 2)
+  arrange(tab, "5", turn: true, slide: 2, trim: 3)
 }
 
 // This has the longest number, a star, and the card's longest words.

@@ -15,7 +15,7 @@ test "a song can be finished from the keyboard" {
     for _ in 0..times { tab.press(key) }
   }
 
-  expect tab.is_visible("One clean song!") and tab.is_focused(scrap(3))
+  expect tab.is_visible("One clean song!") and tab.is_focused(scrap("3"))
 }
 
 test "the other keys do what the help says" {
@@ -25,7 +25,7 @@ test "the other keys do what the help says" {
     ("ctrl+shift+z", "1 to 12"),
   ] {
     tab.press(key)
-    expect span(tab, 1) == "beats {beats}"
+    expect span(tab, "1") == "beats {beats}"
   }
 
   for key in ["down", "l", "c"] { tab.press(key) }
@@ -43,22 +43,22 @@ test "Space plays and stops, unless a button has the focus" {
   expect tab.is_visible("Stop")
   tab.press("space")
   tab.press_in("Slide right", "space")
-  expect tab.is_visible("Play tape") and span(tab, 1) == "beats 2 to 13"
+  expect tab.is_visible("Play tape") and span(tab, "1") == "beats 2 to 13"
 }
 
 test "after a click on Next song, Start over or Hint, Space plays the tape and then stops it" {
   set_time_limit(120s)
   tab = open_tab("/")
-  (button, song, number, beats, hints) = each(
-    ("Next song", 2, 1, "beats 2 to 13", 0),
-    ("Start over", 1, 1, "beats 2 to 13", 0),
-    ("Hint", 1, 4, "beats 5 to 19", 1),
+  (button, song, name, beats, hints) = each(
+    ("Next song", 2, "1", "beats 2 to 13", 0),
+    ("Start over", 1, "1", "beats 2 to 13", 0),
+    ("Hint", 1, "4", "beats 5 to 19", 1),
   )
 
   tab.click(button)
   tab.press("right")
   tab.press("space")
-  expect tab.is_visible("Song {song}") and span(tab, number) == beats
+  expect tab.is_visible("Song {song}") and span(tab, name) == beats
   expect stored_shelf(tab).work_on(:jingle, 1).hints_used == hints
   wait(200ms)
   expect tab.is_visible("Stop")
@@ -131,7 +131,7 @@ test "keys do nothing while the help is open" {
   expect tab.has_text(css("dialog"), "Find the tightest cut.")
   tab.press("right")
   tab.press("escape")
-  expect tab.count(css("dialog")) == 0 and span(tab, 1) == "beats 1 to 12"
+  expect tab.count(css("dialog")) == 0 and span(tab, "1") == "beats 1 to 12"
 }
 
 // All that a control can change, but for the sound.
@@ -218,7 +218,7 @@ test "a click anywhere takes Space back from a button that Tab had reached" {
   expect tab.is_focused("How to play")
   expect_space_only_plays_or_stops(tab)
 
-  for place in [css("h1"), css(".tape .track"), css(".chosen"), scrap(2)] {
+  for place in [css("h1"), css(".tape .track"), css(".chosen"), scrap("2")] {
     tab_to(tab, "Turn around")
     tab.finger_down(place, 20.0, 20.0)
     tab.finger_up()

@@ -68,7 +68,7 @@ test "marks come back with the beats that earned them, until another song is ope
 test "the second chorus passes for the first until its ending" {
   set_time_limit(120s)
   tab = open_tab("/")
-  tab.focus(helpers.scrap(5))
+  tab.focus(helpers.scrap("5"))
   tab.click("Turn around")
   click_times(tab, "Slide left", 14)
   click_times(tab, "Trim start right", 3)
@@ -91,7 +91,7 @@ test "a scrap can be heard alone, which stops the tape and earns no marks" {
 test "Compare loops the overlap with the tape in one ear, and follows the scrap as it slides" {
   set_time_limit(120s)
   tab = open_tab("/")
-  tab.focus(helpers.scrap(2))
+  tab.focus(helpers.scrap("2"))
   tab.click("Compare")
   wait(1.3s)
   expect Speaker.play.calls.map(call => call.args.right) == [12, 13, 12].map(beat => sound(beat))
@@ -107,7 +107,7 @@ test "Compare loops the overlap with the tape in one ear, and follows the scrap 
 test "Compare moves on to the scrap that's selected, even if that overlaps nothing" {
   tab = open_tab("/")
   tab.click("Compare")
-  tab.focus(helpers.scrap(5))
+  tab.focus(helpers.scrap("5"))
   expect Speaker.play.calls[1].args.right == sound(31, is_backward: true)
   expect Speaker.play.calls[1].args.left == synth.sound_of(jingle, none)
 }
@@ -130,7 +130,7 @@ test "a click on the tape plays from that beat" {
 
 test "Compare earns no marks, though the tape is in one ear" {
   tab = open_tab("/")
-  tab.focus(helpers.scrap(3))
+  tab.focus(helpers.scrap("3"))
   tab.click("Compare")
   wait(1s)
   expect Speaker.play.calls[0].args.left == sound(3) and tab.count(css(".marks .mark")) == 0
@@ -188,7 +188,7 @@ test "Listen goes on with the scrap's next beat when that's dragged" {
   tab.pointer_down()
   point_at_beat(tab, 24 + beats)
   tab.pointer_up()
-  expect helpers.span(tab, 5) == "beats {18 + beats} to {30 + beats}"
+  expect helpers.span(tab, "5") == "beats {18 + beats} to {30 + beats}"
   expect heard_of_take_5(tab) == counting_to(13)
 }
 
@@ -234,16 +234,16 @@ fn make(tab: BrowserTab, change: Edit, unslid: Scrap, toward: Int) -> Scrap {
   match change {
     :key_slide => tab.press(arrow)
     :drag | :canceled_drag => {
-      tab.hover(helpers.scrap(5))
+      tab.hover(helpers.scrap("5"))
       tab.pointer_down()
       point_at_beat(tab, toward)
       if change == :canceled_drag { tab.press("escape") }
       tab.pointer_up()
     }
     :undone_slide => {
-      before = helpers.span(tab, 5)
+      before = helpers.span(tab, "5")
       tab.press(arrow)
-      if helpers.span(tab, 5) != before { tab.press("ctrl+z") }
+      if helpers.span(tab, "5") != before { tab.press("ctrl+z") }
     }
     :trim_start => tab.press("s")
     :trim_end => tab.press("d")

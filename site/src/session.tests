@@ -70,7 +70,7 @@ fn Model.follow(edit self, step: Step) {
 fn perform(tab: BrowserTab, step: Step) {
   match step {
     :nudge(lane, grip, is_right) => {
-      tab.focus(helpers.scrap(lane + 1))
+      tab.focus(helpers.scrap("{lane + 1}"))
       tool = match grip {
         :middle => "Slide"
         :start => "Trim start"
@@ -79,7 +79,7 @@ fn perform(tab: BrowserTab, step: Step) {
 
       tab.click("{tool} {if is_right { "right" } else { "left" }}")
     }
-    :turn(lane) => tab.press_in(helpers.scrap(lane + 1), "r")
+    :turn(lane) => tab.press_in(helpers.scrap("{lane + 1}"), "r")
     :tick(lane) => tab.click("Take {lane + 1} is on the tape")
     :turn_in_another_tab(lane) => {
       var shelf = stored_shelf(tab)
@@ -111,7 +111,7 @@ fn expect_agreement(steps: [Step]) {
     model.follow(step)
     expected = model.versions[model.at]
     for lane, scrap in expected {
-      expect helpers.span(tab, lane + 1) == scrap.place.span()
+      expect helpers.span(tab, "{lane + 1}") == scrap.place.span()
       expect tab.is_checked("Take {lane + 1} is on the tape") == scrap.place.is_on_tape
     }
 

@@ -6,15 +6,15 @@ with test_tabs, Speaker = FakeSpeaker {}
 
 test "each song keeps its own work, through a reload" {
   tab = open_tab("/")
-  arrange(tab, 3, slide: 9, trim: 2)
+  arrange(tab, "3", slide: 9, trim: 2)
   tab.click("Extended")
   tab.click("Next song")
   expect tab.is_disabled("Undo")
   tab.reload()
   expect tab.is_visible("Song 2") and tab.texts(css("dd")) == ["0 of 64", "0", "9"]
-  tab.focus(scrap(10))
+  tab.focus(scrap("5b"))
   tab.click("Jingle")
-  expect tab.is_visible("Song 1") and span(tab, 3) == "beats 15 to 28"
+  expect tab.is_visible("Song 1") and span(tab, "3") == "beats 15 to 28"
 }
 
 test "changing songs stops the sound and wipes the marks" {
@@ -24,7 +24,7 @@ test "changing songs stops the sound and wipes the marks" {
   wait(1s)
   tab.click("Extended")
   expect tab.count(css(".marks .mark")) == 2
-  tab.focus(scrap(10))
+  tab.focus(scrap("5b"))
   tab.click("Compare")
   wait(1s)
   sent = Speaker.play.calls.size
@@ -38,10 +38,10 @@ test "starting over keeps the best score and the hints, and can be undone" {
   tab.click("Hint")
   tab.click("Undo")
   finish(tab)
-  arrange(tab, 2, slide: 2)
+  arrange(tab, "2", slide: 2)
   expect tab.texts(css("dd")) == ["4", "3", "3", "3"]
   tab.click("Start over")
-  expect tab.texts(css("dd"))[1..] == ["0", "3", "3", "3"] and span(tab, 3) == "beats 4 to 19"
+  expect tab.texts(css("dd"))[1..] == ["0", "3", "3", "3"] and span(tab, "3") == "beats 4 to 19"
   tab.click("Undo")
   tab.reload()
   expect tab.has_text(css("#card p"), "You had 1 hint.") and tab.is_visible("Play tape")
@@ -52,12 +52,12 @@ test "starting over keeps the best score and the hints, and can be undone" {
 test "two tabs share their work, and Undo in one can't erase the other's" {
   first = open_tab("/")
   second = open_tab("/")
-  arrange(first, 3, slide: 1)
-  arrange(second, 2, slide: 1)
-  expect span(first, 2) == "beats 12 to 19" and span(second, 3) == "beats 5 to 20"
+  arrange(first, "3", slide: 1)
+  arrange(second, "2", slide: 1)
+  expect span(first, "2") == "beats 12 to 19" and span(second, "3") == "beats 5 to 20"
   expect first.is_disabled("Undo")
 
-  arrange(first, 3, slide: 1)
+  arrange(first, "3", slide: 1)
   second.click("Single")
   second.click("Hint")
   expect first.count(css(".scrap")) == 5 and first.is_enabled("Undo")
@@ -65,10 +65,10 @@ test "two tabs share their work, and Undo in one can't erase the other's" {
 
 test "after a move in another tab, the keys still move the scrap that has the focus" {
   first = open_tab("/")
-  first.focus(scrap(3))
-  arrange(open_tab("/"), 2, slide: 1)
+  first.focus(scrap("3"))
+  arrange(open_tab("/"), "2", slide: 1)
   first.press("right")
-  expect span(first, 3) == "beats 5 to 20" and span(first, 1) == "beats 1 to 12"
+  expect span(first, "3") == "beats 5 to 20" and span(first, "1") == "beats 1 to 12"
 }
 
 test "saved work that makes no sense is ignored" {
@@ -79,7 +79,7 @@ test "saved work that makes no sense is ignored" {
   area = each(TabStorageArea.local, TabStorageArea.unsent)
   tab.store(area, "shelf", each(json.encode(saved), "nonsense"))
   tab.reload()
-  expect span(tab, 1) == "beats 1 to 12"
+  expect span(tab, "1") == "beats 1 to 12"
 }
 
 test "the game goes on when there's no room to save it" {
@@ -95,10 +95,10 @@ test "the game goes on when there's no room to save it" {
 
 test "going back a song finds it as it was left" {
   tab = open_tab("/")
-  arrange(tab, 3, slide: 1)
+  arrange(tab, "3", slide: 1)
   tab.click("Next song")
   tab.click("Previous song")
-  expect tab.is_disabled("Previous song") and span(tab, 3) == "beats 5 to 20"
+  expect tab.is_disabled("Previous song") and span(tab, "3") == "beats 5 to 20"
 }
 
 test "each length opens at the song that it was left at, even after a reload" {
@@ -152,9 +152,9 @@ test "new work is saved along with the first release's, whose shelf is left for 
   tab.store(:local, "shelf", first_release_shelf.utf8())
   tab.visit("/")
   tab.click("Slide right")
-  moved = span(tab, 1)
+  moved = span(tab, "1a")
   tab.reload()
-  expect span(tab, 1) == moved and not tab.is_visible("One clean song!")
+  expect span(tab, "1a") == moved and not tab.is_visible("One clean song!")
   tab.click("Single")
   expect tab.is_visible("One clean song!")
   expect tab.stored(:local, "shelf") == first_release_shelf.utf8()

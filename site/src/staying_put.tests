@@ -35,7 +35,7 @@ test "on the narrowest phone, ten taps on Slide right slide a scrap ten beats" {
   set_time_limit(120s)
   tab = open_window(320, 568, true)
   press_one_spot(tab, "Slide right", 10, true)
-  expect span(tab, 1) == "beats 11 to 22"
+  expect span(tab, "1") == "beats 11 to 22"
   expect not stored_shelf(tab).work_on(:jingle, 1).places[0].is_backward
 }
 
@@ -53,7 +53,7 @@ test "clicks on Undo and Redo go on as the Hint button comes and goes" {
   tab = open_window(1024, 768, false)
   click_times(tab, "Hint", 6)
   press_one_spot(tab, "Undo", 3, false)
-  expect span(tab, 3) == "beats 13 to 28" and not tab.is_checked("Take 5 is on the tape")
+  expect span(tab, "3") == "beats 13 to 28" and not tab.is_checked("Take 5 is on the tape")
   press_one_spot(tab, "Redo", 3, false)
   expect tab.is_visible("One clean song!")
 }

@@ -107,16 +107,15 @@ fn open_second(level: Str) -> BrowserTab {
   tab
 }
 
-fn press_until(tab: BrowserTab, number: Int, key: Str, beats: Str) {
-  tab.focus(helpers.scrap(number))
+fn press_until(tab: BrowserTab, name: Str, key: Str, beats: Str) {
+  tab.focus(helpers.scrap(name))
   for _ in 0..8 {
-    if not span(tab, number).contains(beats) { tab.press(key) }
+    if not span(tab, name).contains(beats) { tab.press(key) }
   }
 
-  expect span(tab, number).contains(beats)
+  expect span(tab, name).contains(beats)
 }
 
-// Takes 1b, 3 and 5 are scraps 2, 4 and 7.
 test "the highlight stays while the player tries things, until they finish in fewer splices" {
   set_time_limit(120s)
   tab = open_second("Single")
@@ -126,10 +125,10 @@ test "the highlight stays while the player tries things, until they finish in fe
   tab.click("Play tape")
   tab.click("Stop")
   expect not tab.has_text(css(".hint"), "29 to 32")
-  press_until(tab, 7, "s", "beats 35 to 39")
-  press_until(tab, 2, "a", "beats 31 to")
+  press_until(tab, "5", "s", "beats 35 to 39")
+  press_until(tab, "1b", "a", "beats 31 to")
   expect not tab.is_visible("One clean song!") and highlighted(tab) == "Beats 29 to 32"
-  press_until(tab, 4, "f", "to 30")
+  press_until(tab, "3", "f", "to 30")
   expect score_sentence(tab).starts_with("It took just 5 splices") and has_star(tab)
   expect highlighted(tab) is none
 }
@@ -138,9 +137,9 @@ test "a single beat is highlighted and recut, and only the scrap in the way chan
   set_time_limit(120s)
   tab = open_tab("/")
   click_times(tab, "Hint", 6)
-  arrange(tab, 2, slide: 2)
-  expect span(tab, 2) == "beats 13 to 20"
-  press_until(tab, 2, "d", "beat 13")
+  arrange(tab, "2", slide: 2)
+  expect span(tab, "2") == "beats 13 to 20"
+  press_until(tab, "2", "d", "beat 13")
   expect score_sentence(tab)
     == "It took 5 splices, which is 2 over par. It can be done in 3. You had 6 hints."
   before = saved_scraps(tab)
@@ -307,12 +306,14 @@ test "the highlight spans its beats, under the splices and clear of the beats' m
 
 test "a hint that highlights a stretch during a drag puts the held scrap back" {
   tab = open_at_par(:single)
-  before = span(tab, 1)
-  tab.point_at(helpers.scrap(1), 50.0, 15.0)
+  before = span(tab, "1a")
+  tab.point_at(helpers.scrap("1a"), 50.0, 15.0)
   tab.pointer_down()
-  tab.point_at(helpers.scrap(1), 120.0, 15.0)
-  expect span(tab, 1) != before
+  tab.point_at(helpers.scrap("1a"), 120.0, 15.0)
+  expect span(tab, "1a") != before
   tab.press_in("Hint", "enter")
   tab.pointer_up()
-  expect span(tab, 1) == before and highlighted(tab) == "Beats 28 to 39" and tab.is_disabled("Undo")
+  expect span(tab, "1a") == before
+    and highlighted(tab) == "Beats 28 to 39"
+    and tab.is_disabled("Undo")
 }

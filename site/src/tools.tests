@@ -7,7 +7,7 @@ with test_tabs
 
 test "the steppers move the selected scrap a beat at a time" {
   tab = open_tab("/")
-  tab.focus(scrap(2))
+  tab.focus(scrap("2"))
   for (button, beats) in [
     ("Slide right", "12 to 19"), ("Trim start right", "13 to 19"), ("Trim end left", "13 to 18"),
     ("Slide left", "12 to 17"), ("Trim start left", "11 to 17"), ("Trim end right", "11 to 18"),
@@ -17,7 +17,7 @@ test "the steppers move the selected scrap a beat at a time" {
   }
 
   click_times(tab, "Trim end left", 9)
-  expect span(tab, 2) == "beat 11"
+  expect span(tab, "2") == "beat 11"
 }
 
 test "turning a scrap around moves its chatter to the other end, and can be undone and redone" {
@@ -49,13 +49,13 @@ test "a tool that's reached by Tab works on the scrap that was chosen" {
   set_time_limit(120s)
   tab = open_tab("/")
   tab.resize(1280, 800)
-  tab.focus(scrap(1))
+  tab.focus(scrap("1"))
   for _ in 0..3 { tab.press("down") }
   tab_to(tab, "Turn around")
   tab.press("enter")
   tab_to(tab, "Slide left")
   for _ in 0..8 { tab.press("enter") }
-  expect span(tab, 4) == "beats 4 to 18" and span(tab, 5) == "beats 18 to 30"
+  expect span(tab, "4") == "beats 4 to 18" and span(tab, "5") == "beats 18 to 30"
 
   shelf = json.decode<Shelf>(tab.stored(:unsent, "shelf") else panic("moves are saved"))
   places = shelf.work_on(:jingle, 1).places
