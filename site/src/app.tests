@@ -1,5 +1,5 @@
-import test_tabs { BrowserTab, css, open_blank_tab, open_tab }
-import ./helpers { figures, has_star, jingle }
+import test_tabs { BrowserTab, css, open_tab }
+import ./helpers { figures, has_star, jingle, open_window }
 import ./scrap { Frame }
 import ./sketch
 
@@ -42,11 +42,7 @@ test "the beats that another scrap covers are shaded" {
 }
 
 test "the longest song fits a phone, where only the mat scrolls sideways" {
-  tab = open_blank_tab()
-  tab.add_touch_screen()
-  tab.resize(360, 740)
-  tab.visit("/")
-  tab.click("Extended")
+  tab = open_window(360, 740, level: "Extended", has_touch_screen: true)
   expect not tab.overflows_horizontally(css("html")) and tab.overflows_horizontally(css(".bench"))
 }
 
@@ -62,14 +58,6 @@ test "what's trimmed off is still drawn, as it was" {
   expect tab.attribute(css("#track-3 .offcuts .waveform"), "d") == whole
 }
 
-fn on_a_phone(has_touch_screen: Bool) -> BrowserTab {
-  tab = open_blank_tab()
-  if has_touch_screen { tab.add_touch_screen() }
-  tab.resize(390, 800)
-  tab.visit("/")
-  tab
-}
-
 // Everything shows, from `top` down to the fourth lane.
 fn expect_four_lanes(tab: BrowserTab, top: Str) {
   fourth = tab.bounding_box(css("#track-3"))
@@ -79,7 +67,7 @@ fn expect_four_lanes(tab: BrowserTab, top: Str) {
 
 // A touch screen has taller buttons.
 test "a phone's first screen has the tape and four whole lanes, and every control" {
-  tab = on_a_phone(each(false, true))
+  tab = open_window(390, 800, has_touch_screen: each(false, true))
   tab.click(each("Jingle", "Single", "Extended"))
   expect_four_lanes(tab, css("h1"))
   expect tab.has_text(css(".intro p"), "Cut one clean copy from the scraps.")
@@ -93,7 +81,7 @@ test "a phone's first screen has the tape and four whole lanes, and every contro
 
 test "Fewest and the star outlast Start over and a reload, and leave a phone its four lanes" {
   set_time_limit(120s)
-  tab = on_a_phone(each(false, true))
+  tab = open_window(390, 800, has_touch_screen: each(false, true))
   expect not tab.has_text(css("#card"), "Fewest") and not has_star(tab)
   helpers.click_times(tab, "Hint", 6)
   expect figures(tab) == ["Splices", "3", "Par", "3", "Best", "3", "Fewest", "3"]
@@ -109,7 +97,7 @@ test "Fewest and the star outlast Start over and a reload, and leave a phone its
 }
 
 test "a phone keeps its four lanes with the longest number, a star and the card's longest words" {
-  tab = on_a_phone(each(false, true))
+  tab = open_window(390, 800, has_touch_screen: each(false, true))
   helpers.load_wordiest_song(tab)
   expect has_star(tab) and helpers.score_sentence(tab).starts_with("It took just 8 splices")
   expect_four_lanes(tab, css("h1"))
@@ -117,7 +105,7 @@ test "a phone keeps its four lanes with the longest number, a star and the card'
 
 test "on a phone, the card has room for a finished tape's words and buttons, so the mat stays put" {
   set_time_limit(120s)
-  tab = on_a_phone(each(false, true))
+  tab = open_window(390, 800, has_touch_screen: each(false, true))
   before = tab.bounding_box(css(".top")).height
   helpers.click_times(tab, "Hint", 6)
   helpers.arrange(tab, "2", slide: 2)
@@ -128,7 +116,7 @@ test "on a phone, the card has room for a finished tape's words and buttons, so 
 
 test "the star is beside the song's number, clear of it and the arrow, and shifts neither" {
   set_time_limit(120s)
-  tab = on_a_phone(each(false, true))
+  tab = open_window(390, 800, has_touch_screen: each(false, true))
   tab.resize(each(375, 390, 1280), 800)
   parts = css(".intro .stepper button, .number > :first-child")
   before = tab.bounding_boxes(parts)
@@ -143,9 +131,9 @@ test "the star is beside the song's number, clear of it and the arrow, and shift
 }
 
 test "with room for a star, the lengths and the longest number share a line on a narrow phone" {
-  tab = on_a_phone(true)
+  tab = open_window(390, 800, has_touch_screen: true)
   tab.resize(375, 800)
-  tab.store(:local, "shelf", `{"numbers": [["jingle", 999]]}`)
+  tab.store(:unsent, "shelf", `{"numbers": [["jingle", 999]]}`)
   tab.reload()
   expect tab.is_visible("Song 999")
   expect tab.bounding_box("Next song").y == tab.bounding_box(css(".segmented")).y

@@ -1,7 +1,8 @@
 // Most of these tests use Extended 1.
 import test_tabs { BrowserTab, css }
 import ./helpers {
-  FakeSpeaker, clearance, click_times, finish, is_in_sight, open_at_size, scrap, span, view_of,
+  FakeSpeaker, clearance, click_times, finish, is_in_sight, open_window, point_along, scrap,
+  scroll_away, span, track_of, view_of,
 }
 import ./keys { Shortcut }
 import ./speaker { Speaker }
@@ -14,7 +15,7 @@ fn spans(tab: BrowserTab) -> List<Text> { names.map(name => span(tab, name)) }
 
 test "a scrap stays in sight as it slides from one end of the tape to the other" {
   set_time_limit(120s)
-  tab = open_at_size("Extended", 390, 800)
+  tab = open_window(390, 800, level: "Extended")
   tab.focus(scrap("1b"))
   expect span(tab, "1b") == "beats 23 to 41"
   for _ in 0..23 {
@@ -35,7 +36,7 @@ test "a scrap stays in sight as it slides from one end of the tape to the other"
 
 test "each scrap is in sight as Down selects it, and none of them moves" {
   set_time_limit(120s)
-  tab = open_at_size("Extended", 390, 800)
+  tab = open_window(390, 800, level: "Extended")
   as_dealt = spans(tab)
   tab.focus(scrap("1a"))
   for name in names[1..] {
@@ -47,41 +48,26 @@ test "each scrap is in sight as Down selects it, and none of them moves" {
   expect spans(tab) == as_dealt and tab.is_disabled("Undo")
 }
 
-// Pointing at the lane itself would first scroll it into view, so this points at the whole page.
-fn point_at_take_2a(tab: BrowserTab, beat: F64) {
-  whole = tab.bounding_box(css("main"))
-  track = tab.bounding_box(css("#track-2"))
-  x = track.x + track.width * (beat - 0.5) / 64.0
-  tab.point_at(css("main"), x - whole.x, track.y + 20.0 - whole.y)
-}
-
 test "pressing and dragging a scrap leaves the view alone" {
-  tab = open_at_size("Extended", 390, 800)
+  tab = open_window(390, 800, level: "Extended")
   tab.scroll_by(css("h1"), 0.0, 150.0)
   before = view_of(tab)
   expect span(tab, "2a") == "beats 24 to 34" and not is_in_sight(tab, scrap("2a"))
-  point_at_take_2a(tab, 27.0)
+  point_along(tab, track_of("2a"), 26.5)
   tab.pointer_down()
-  point_at_take_2a(tab, 28.0)
+  point_along(tab, track_of("2a"), 27.5)
   tab.pointer_up()
   expect span(tab, "2a") == "beats 25 to 35" and view_of(tab) == before
 }
 
 // A window so short that the page can scroll take 2a away in either direction.
 fn with_take_2a_selected() -> BrowserTab {
-  tab = open_at_size("Extended", 390, 380)
+  tab = open_window(390, 380, level: "Extended")
   tab.focus(scrap("2a"))
 
   // This leaves a move to undo, one to redo, and room to move each end either way.
   for key in ["s", "d", "right", "right", "ctrl+z"] { tab.press(key) }
   tab
-}
-
-// Scrolls the mat and the page as far as they go: to the top left for -1, or the bottom right
-// for 1.
-fn scroll_away(tab: BrowserTab, direction: F64) {
-  tab.scroll_by(css(".tape .margin"), 2000.0 * direction, 0.0)
-  tab.scroll_by(css(".chosen"), 0.0, 2000.0 * direction)
 }
 
 // If the view has moved, the scrap has to be right at the edge that it came in by.
@@ -181,7 +167,7 @@ test "when Start over moves several scraps, it shows the selected one" {
 }
 
 test "a tick box or a Listen button shows the scrap that it selects" {
-  tab = open_at_size("Extended", 390, 800)
+  tab = open_window(390, 800, level: "Extended")
   tab.press("tab")
   tab.focus(each("Take 3a is on the tape", "Listen to take 3a"))
   before = view_of(tab)
@@ -192,7 +178,7 @@ test "a tick box or a Listen button shows the scrap that it selects" {
 
 test "a scrap that's too wide shows the end that's being trimmed, or else its start" {
   set_time_limit(120s)
-  tab = open_at_size("Extended", 240, 800)
+  tab = open_window(240, 800, level: "Extended")
   tab.focus(scrap("1a"))
   for (key, shows_end) in [
     ("down", false), ("d", true), ("ctrl+z", true), ("s", false), ("ctrl+z", false), ("f", true),
@@ -206,21 +192,21 @@ test "a scrap that's too wide shows the end that's being trimmed, or else its st
 }
 
 test "a key that selects another scrap during a drag moves neither the view nor the held scrap" {
-  tab = open_at_size("Extended", 390, 800)
+  tab = open_window(390, 800, level: "Extended")
   tab.scroll_by(css("h1"), 0.0, 150.0)
   before = view_of(tab)
-  point_at_take_2a(tab, 27.0)
+  point_along(tab, track_of("2a"), 26.5)
   tab.pointer_down()
   for _ in 0..2 { tab.press("down") }
   expect view_of(tab) == before
-  point_at_take_2a(tab, 28.0)
+  point_along(tab, track_of("2a"), 27.5)
   tab.pointer_up()
   expect span(tab, "2a") == "beats 25 to 35" and view_of(tab) == before
 }
 
 test "a move that finishes the tape shows the card, and the next shows its scrap again" {
   set_time_limit(120s)
-  tab = open_at_size("Jingle", 390, 380)
+  tab = open_window(390, 380, level: "Jingle")
   finish(tab)
   card = tab.bounding_box(css("#card"))
   expect card.y >= 0.0 and card.y + card.height <= tab.bounding_box(css(".tools")).y
@@ -231,7 +217,7 @@ test "a move that finishes the tape shows the card, and the next shows its scrap
 
 test "Tab scrolls each control in a lane clear of the tools, and doesn't scroll for a tool" {
   set_time_limit(120s)
-  tab = open_at_size("Extended", 390, 800)
+  tab = open_window(390, 800, level: "Extended")
   tab.focus("Play tape")
   for _ in 0..21 {
     tab.press("tab")

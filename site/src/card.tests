@@ -1,7 +1,7 @@
-import test_tabs { BrowserTab, css, open_tab, role, wait }
+import test_tabs { BrowserTab, css, open_tab, wait }
 import ./helpers {
-  FakeSpeaker, arrange, click_times, figures, finish, has_star, is_in_sight, jingle, open_at_size,
-  shows_on_screen, sound, span, score_sentence,
+  FakeSpeaker, arrange, click_times, figures, finish, has_star, is_in_sight, jingle, open_window,
+  score_sentence, shows_on_screen, sound, span, x_of,
 }
 import ./keys { Shortcut }
 import ./speaker { Speaker }
@@ -207,13 +207,13 @@ test "a slide that finishes the tape ends Listen, and plays the tape from beat 1
 
 test "a drag that finishes the tape plays it and shows the card, once it's let go" {
   set_time_limit(120s)
-  tab = open_at_size("Jingle", 1280, 420)
+  tab = open_window(1280, 420, level: "Jingle")
   click_times(tab, "Hint", 6)
   tab.click("Stop")
   tab.click("Slide left")
-  tab.point_at(helpers.scrap("5"), 100.0, 20.0)
+  tab.point_at(helpers.scrap("5"), x_of(tab, 3.0), 20.0)
   tab.pointer_down()
-  tab.point_at(helpers.scrap("5"), 132.0, 20.0)
+  tab.point_at(helpers.scrap("5"), x_of(tab, 4.0), 20.0)
   expect span(tab, "5") == "beats 24 to 32" and tab.is_visible("Play tape")
   expect tab.bounding_box(css("#card")).y < 0.0
   tab.pointer_up()
@@ -221,7 +221,7 @@ test "a drag that finishes the tape plays it and shows the card, once it's let g
 }
 
 test "a hint's scrap is on the same screen as its sentence and the Hint button" {
-  tab = open_at_size("Jingle", 390, 800)
+  tab = open_window(390, 800, level: "Jingle")
   tab.click("Hint")
   expect is_in_sight(tab, helpers.scrap("4")) and shows_on_screen(tab, "Hint")
   expect shows_on_screen(tab, css("p", text: "Take 4 was backward, and belongs here."))
@@ -247,14 +247,14 @@ test "every hint shows its scrap, its sentence and the button, until the last sh
   set_time_limit(120s)
   width = each(390, 1280)
   if each(true, false) {
-    tab = open_at_size("Extended", width, 800)
+    tab = open_window(width, 800, level: "Extended")
     expect follow_hints(tab, 14)[8] == "Take 5b at beats 37 to 57"
     expect tab.has_text(
       css("#card"),
       "It took 9 splices, right on par. It can be done in 6. You had 14 hints.",
     )
   } else {
-    tab = open_at_size("Jingle", width, 800)
+    tab = open_window(width, 800, level: "Jingle")
     expect follow_hints(tab, 6)[0] == "Take 4 at beats 4 to 18"
     expect tab.has_text(
       css("#card"),
@@ -276,7 +276,7 @@ test "a finished tape has no count of beats heard right, until it's started over
 
 test "Fewest is secret until a song has a Best, and there's a star only once Best is down to it" {
   set_time_limit(120s)
-  tab = open_at_size("Single", 1280, 800)
+  tab = open_window(1280, 800, level: "Single")
   click_times(tab, "Hint", 9)
   expect not tab.has_text(css("#card"), "Fewest") and not has_star(tab)
   tab.click("Hint")
@@ -296,7 +296,7 @@ test "Fewest is secret until a song has a Best, and there's a star only once Bes
 test "the card's five figures share one line, however wide the window is" {
   set_time_limit(120s)
   tab = open_tab("/")
-  tab.store(:local, "shelf", `{"level": "extended", "works": [[["extended", 1], {"best": 12}]]}`)
+  tab.store(:unsent, "shelf", `{"level": "extended", "works": [[["extended", 1], {"best": 12}]]}`)
   tab.reload()
   tab.click("Play tape")
   wait(6s)

@@ -1,7 +1,8 @@
 // These count beats from 1, as the page does.
-import test_tabs { BrowserTab, css, open_blank_tab, wait }
+import test_tabs { BrowserTab, css, wait }
 import ./helpers {
-  FakeSpeaker, clearance, click_times, is_in_sight, open_at_size, shows_on_screen, view_of,
+  FakeSpeaker, beat_width, clearance, click_times, expect_no_gaps, is_in_sight, open_window,
+  point_along, shows_on_screen, track_of, view_of,
 }
 import ./speaker { Speaker }
 
@@ -9,12 +10,6 @@ with test_tabs, Speaker = FakeSpeaker {}
 
 // A test's window has no scroll bar, so this is what one would leave of 390 pixels.
 const phone_width = 375
-
-fn open_phone(level: Str = "Extended") -> BrowserTab { open_at_size(level, phone_width, 800) }
-
-fn beat_width(tab: BrowserTab) -> F64 {
-  tab.bounding_box(css(".tape .track")).width / F64(tab.count(css(".marks > div")))
-}
 
 // The first and last beats that show whole, clear of the take names.
 fn showing(tab: BrowserTab) -> (Int, Int) {
@@ -70,11 +65,8 @@ fn Playing.jumps(self, from: Int, to: Int) -> List<(Int, Int, Int)> {
 
 // Each beat was sent once, to start just as the one before it ended.
 fn expect_unbroken_sound(beats: Int) {
-  sent = Speaker.play.calls.map(call => call.args)
-  expect sent.size == beats and Speaker.reset.calls.size == 1
-  for i, beat in sent {
-    expect (beat.at - sent[0].at - F64(i * beat.left.size) / 32_000.0).abs() < 0.00001
-  }
+  expect Speaker.play.calls.size == beats and Speaker.reset.calls.size == 1
+  expect_no_gaps()
 }
 
 const whole_plays: List<(Text, Int, List<(Int, Int, Int)>)> = [
@@ -86,7 +78,7 @@ const whole_plays: List<(Text, Int, List<(Int, Int, Int)>)> = [
 test "the mat jumps as a hidden beat begins, and stays there when the tape runs out" {
   set_time_limit(120s)
   (level, length, expected) = whole_plays[each(0..whole_plays.size)]
-  tab = open_phone(level)
+  tab = open_window(phone_width, 800, level: level)
   (unscrolled, saved) = (view_of(tab), tab.stored(:unsent, "shelf"))
   expect showing(tab) == (1, 31)
   expect play_from(tab, 1).jumps(1, length) == expected
@@ -100,7 +92,7 @@ test "the mat jumps as a hidden beat begins, and stays there when the tape runs 
 
 test "a jump puts the beat just where beat 1 lies on an unscrolled mat" {
   set_time_limit(120s)
-  tab = open_phone()
+  tab = open_window(phone_width, 800, level: "Extended")
   home = tab.bounding_box(css(".tape .track")).x
   play_from(tab, 25).wait_for(32)
   expect tab.bounding_box(css(".playhead")).x == home
@@ -108,7 +100,7 @@ test "a jump puts the beat just where beat 1 lies on an unscrolled mat" {
 
 test "a tape that hints finish is followed from beat 1, and the card stays on the screen" {
   set_time_limit(120s)
-  tab = open_phone()
+  tab = open_window(phone_width, 800, level: "Extended")
   click_times(tab, "Hint", 14)
   expect showing(tab).0 > 1 and shows_on_screen(tab, css("#card"))
   expect playing_from(tab, 1).jumps(1, 64) == [(1, 1, 31), (32, 32, 62), (63, 34, 64)]
@@ -118,7 +110,7 @@ test "a tape that hints finish is followed from beat 1, and the card stays on th
 
 test "the mat follows from the ruler though the page is scrolled, and Stop leaves it where it is" {
   set_time_limit(120s)
-  tab = open_phone()
+  tab = open_window(phone_width, 800, level: "Extended")
   top = view_of(tab).1
   tape = play_from(tab, 25)
   expect tape.jumps(25, 28).is_empty()
@@ -134,22 +126,16 @@ fn scroll_mat(tab: BrowserTab, pixels: F64) { tab.scroll_by(css(".tape .margin")
 
 test "Space starts a tape that's followed" {
   set_time_limit(120s)
-  tab = open_phone()
+  tab = open_window(phone_width, 800, level: "Extended")
   tab.focus(helpers.scrap("1a"))
   scroll_mat(tab, 2000.0)
   tab.press("space")
   expect playing_from(tab, 1).jumps(1, 2) == [(1, 1, 31)]
 }
 
-// Pointing at the track itself would first scroll it into view, so this points at the whole page.
-fn point_along(tab: BrowserTab, track: Str, beats: F64) {
-  (whole, box) = (tab.bounding_box(css("main")), tab.bounding_box(track))
-  tab.point_at(css("main"), box.x + beats * beat_width(tab) - whole.x, box.y + 20.0 - whole.y)
-}
-
 test "a click on the tape starts one that's followed, even on a beat that only partly shows" {
   set_time_limit(120s)
-  tab = open_phone()
+  tab = open_window(phone_width, 800, level: "Extended")
   point_along(tab, css(".tape .track"), 31.2)
   tab.pointer_down()
   tab.pointer_up()
@@ -158,7 +144,7 @@ test "a click on the tape starts one that's followed, even on a beat that only p
 
 test "Compare and Listen aren't followed, even when they take over from the tape" {
   set_time_limit(120s)
-  tab = open_phone()
+  tab = open_window(phone_width, 800, level: "Extended")
   tab.focus(helpers.scrap("1a"))
   scroll_mat(tab, 2000.0)
   before = view_of(tab)
@@ -171,7 +157,7 @@ test "Compare and Listen aren't followed, even when they take over from the tape
 
 test "nothing scrolls in a window that shows the whole tape" {
   set_time_limit(120s)
-  tab = open_at_size("Extended", 1280, 800)
+  tab = open_window(1280, 800, level: "Extended")
   before = view_of(tab)
   expect play_from(tab, 1).jumps(1, 64).is_empty()
   wait(2s)
@@ -180,7 +166,7 @@ test "nothing scrolls in a window that shows the whole tape" {
 
 test "scrolling the mat stops it following, until the tape is next started" {
   set_time_limit(120s)
-  tab = open_phone()
+  tab = open_window(phone_width, 800, level: "Extended")
   tape = play_from(tab, 1)
   tape.wait_for(5)
   scroll_mat(tab, 96.0)
@@ -197,7 +183,7 @@ test "scrolling the mat stops it following, until the tape is next started" {
 
 test "any sideways scroll stops it, even one before the first beat or one that's taken back" {
   set_time_limit(120s)
-  tab = open_phone()
+  tab = open_window(phone_width, 800, level: "Extended")
   tape = play_from(tab, 25)
   if each(false, true) { tape.wait_for(26) }
   scroll_mat(tab, 2.0)
@@ -209,7 +195,7 @@ test "any sideways scroll stops it, even one before the first beat or one that's
 
 test "starting the tape again while it plays has the mat follow again" {
   set_time_limit(120s)
-  tab = open_phone()
+  tab = open_window(phone_width, 800, level: "Extended")
   play_from(tab, 25).wait_for(26)
   scroll_mat(tab, 16.0)
   expect play_from(tab, 25).jumps(25, 35) == [(34, 34, 64)]
@@ -217,11 +203,7 @@ test "starting the tape again while it plays has the mat follow again" {
 
 test "a finger that swipes the mat stops it following, and one that swipes the page doesn't" {
   set_time_limit(120s)
-  tab = open_blank_tab()
-  tab.add_touch_screen()
-  tab.resize(phone_width, 800)
-  tab.visit("/")
-  tab.click("Extended")
+  tab = open_window(phone_width, 800, level: "Extended", has_touch_screen: true)
   tape = play_from(tab, 25)
   (is_sideways, before) = (each(false, true), view_of(tab))
   margin = css(".caption")
@@ -242,7 +224,7 @@ test "a finger that swipes the mat stops it following, and one that swipes the p
 
 test "a key or a tool that scrolls the mat to its scrap stops it following" {
   set_time_limit(120s)
-  tab = open_phone()
+  tab = open_window(phone_width, 800, level: "Extended")
   tab.focus(helpers.scrap("1a"))
   tape = play_from(tab, 25)
   tape.wait_for(33)
@@ -254,7 +236,7 @@ test "a key or a tool that scrolls the mat to its scrap stops it following" {
 
 test "a hint that scrolls the mat to its stretch stops it following" {
   set_time_limit(120s)
-  tab = open_phone()
+  tab = open_window(phone_width, 800, level: "Extended")
   click_times(tab, "Hint", 14)
   tape = play_from(tab, 37)
   tape.wait_for(38)
@@ -265,7 +247,7 @@ test "a hint that scrolls the mat to its stretch stops it following" {
 
 test "a tool whose scrap is in sight already leaves the mat following" {
   set_time_limit(120s)
-  tab = open_phone()
+  tab = open_window(phone_width, 800, level: "Extended")
   tape = play_from(tab, 25)
   tape.wait_for(30)
   tab.click("Slide right")
@@ -274,15 +256,15 @@ test "a tool whose scrap is in sight already leaves the mat following" {
 
 test "following waits while a scrap is held, and catches up when it's let go or put back" {
   set_time_limit(120s)
-  tab = open_phone()
+  tab = open_window(phone_width, 800, level: "Extended")
   tape = play_from(tab, 25)
-  point_along(tab, css("#track-0"), 8.0)
+  point_along(tab, track_of("1a"), 8.0)
   tab.pointer_down()
-  point_along(tab, css("#track-0"), 9.0)
+  point_along(tab, track_of("1a"), 9.0)
   tape.wait_for(33)
   expect helpers.span(tab, "1a") == "beats 2 to 17" and showing(tab) == (1, 31)
 
-  point_along(tab, css("#track-0"), 10.0)
+  point_along(tab, track_of("1a"), 10.0)
   is_put_back = each(false, true)
   if is_put_back { tab.press("escape") }
   tab.pointer_up()
@@ -294,7 +276,7 @@ test "following waits while a scrap is held, and catches up when it's let go or 
 
 test "the mat goes on following as the window is resized, and jumps at once if that hides the beat" {
   set_time_limit(120s)
-  tab = open_phone()
+  tab = open_window(phone_width, 800, level: "Extended")
   tape = play_from(tab, 25)
   tape.wait_for(33)
 

@@ -10,7 +10,7 @@
 //
 // Its choruses start at beats 4 and 20, and are alike for six beats.
 import json
-import test_tabs { BrowserTab, css, open_tab, role }
+import test_tabs { BrowserTab, css, open_blank_tab, role }
 import ./fewest
 import ./puzzle { deal }
 import ./scrap { Frame }
@@ -20,12 +20,36 @@ import ./synth
 
 pub const jingle = deal(:jingle, 1).song
 
+// Opens the page in a window of this size, and clicks a level if one is given. A plain `open_tab`
+// is 1280 by 800.
+pub fn open_window(
+  width: Int,
+  height: Int,
+  level: Str? = none,
+  has_touch_screen: Bool = false,
+) -> BrowserTab {
+  tab = open_blank_tab()
+  if has_touch_screen { tab.add_touch_screen() }
+  tab.resize(width, height)
+  tab.visit("/")
+  if level is some(label) { tab.click(label) }
+  tab
+}
+
 pub data FakeSpeaker {}
 
 pub FakeSpeaker is Speaker {
   fn reset(self) -> Bool { true }
   fn now(self) -> F64? { none }
   fn play(self, _left: [F32], _right: [F32], _at: F64) {}
+}
+
+// Each beat that the speaker was sent, from this call on, starts just as the one before it ends.
+pub fn expect_no_gaps(first_call: Int = 0) {
+  sent = Speaker.play.calls[first_call..].map(call => call.args)
+  for i, beat in sent {
+    expect (beat.at - sent[0].at - F64(i * beat.left.size) / 32_000.0).abs() < 0.00001
+  }
 }
 
 // The samples of one of the jingle's beats.
@@ -59,6 +83,24 @@ pub fn marks(tab: BrowserTab) -> Text {
 // A scrap goes by its name on the page, such as "3" or "2a".
 pub fn scrap(name: Str) -> Text { css(".scrap[aria-label='Take {name}']") }
 
+// The lane that a scrap slides along.
+pub fn track_of(name: Str) -> Text { css(".track:has([aria-label='Take {name}'])") }
+
+pub fn beat_width(tab: BrowserTab) -> F64 {
+  tab.bounding_box(css(".tape .track")).width / F64(tab.count(css(".marks > div")))
+}
+
+// How many pixels into a track a point is. As in hold.stet, `beats` counts from the tape's start,
+// so the middle of the page's beat 1 is 0.5.
+pub fn x_of(tab: BrowserTab, beats: F64) -> F64 { beats * beat_width(tab) }
+
+// Points `down` pixels below a track's top. Pointing at the track itself would first scroll it into
+// view, so this points at the whole page.
+pub fn point_along(tab: BrowserTab, track: Str, beats: F64, down: F64 = 20.0) {
+  (whole, box) = (tab.bounding_box(css("main")), tab.bounding_box(track))
+  tab.point_at(css("main"), box.x + x_of(tab, beats) - whole.x, box.y + down - whole.y)
+}
+
 pub fn span(tab: BrowserTab, name: Str) -> Text {
   tab.attribute(scrap(name), "aria-valuetext") else panic("a scrap says where it is")
 }
@@ -75,6 +117,11 @@ pub fn has_star(tab: BrowserTab) -> Bool { tab.is_visible(role(:img, "Tightest c
 
 pub fn stored_shelf(tab: BrowserTab) -> Shelf {
   json.decode<Shelf>(tab.stored(:unsent, "shelf") else `{}`)
+}
+
+// The page hears this as another tab's save. It opens the shelf's song only when it's reloaded.
+pub fn store_shelf(tab: BrowserTab, shelf: Shelf) {
+  tab.store(:unsent, "shelf", json.encode(shelf))
 }
 
 pub fn tab_to(tab: BrowserTab, target: Str) {
@@ -110,15 +157,8 @@ pub fn load_wordiest_song(tab: BrowserTab) {
   var saved = Shelf { level: :extended }
   saved.numbers[:extended] = 999
   saved.works[(:extended, 999)] = Work { places, hints_used: 100, best: 8 }
-  tab.store(:local, "shelf", json.encode(saved))
+  store_shelf(tab, saved)
   tab.reload()
-}
-
-pub fn open_at_size(level: Str, width: Int, height: Int) -> BrowserTab {
-  tab = open_tab("/")
-  tab.resize(width, height)
-  tab.click(level)
-  tab
 }
 
 // How far a scrap is inside each edge of the part of the mat that shows. The take names are on its
@@ -146,6 +186,13 @@ pub fn is_in_sight(tab: BrowserTab, target: Str) -> Bool {
 pub fn view_of(tab: BrowserTab) -> (F64, F64) {
   mat = tab.bounding_box(css(".mat"))
   (mat.x, mat.y)
+}
+
+// Scrolls the mat and the page as far as they go: to the top left for -1, or the bottom right
+// for 1.
+pub fn scroll_away(tab: BrowserTab, direction: F64) {
+  tab.scroll_by(css(".tape .margin"), 2000.0 * direction, 0.0)
+  tab.scroll_by(css(".chosen"), 0.0, 2000.0 * direction)
 }
 
 // Whether something is wholly in the window, which is 800 high, with nothing over its middle.

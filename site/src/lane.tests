@@ -1,19 +1,17 @@
 import test_tabs { BrowserTab, css, open_tab }
-import ./helpers { FakeSpeaker, scrap, span }
+import ./helpers { FakeSpeaker, beat_width, point_along, scrap, span, track_of, x_of }
 import ./speaker { Speaker }
 
 with test_tabs, Speaker = FakeSpeaker {}
 
-const track = "#track-2"
-
-fn x_of(tab: BrowserTab, beat: F64) -> F64 { tab.bounding_box(css(track)).width * beat / 32.0 }
+const track = track_of("3")
 
 // Presses in take 3's lane and moves along it, without letting go.
 fn pull(tab: BrowserTab, from: F64, to: F64) {
-  tab.point_at(css(track), x_of(tab, from), 25.0)
+  point_along(tab, track, from)
   tab.pointer_down()
-  tab.point_at(css(track), x_of(tab, (from + to) / 2.0), 25.0)
-  tab.point_at(css(track), x_of(tab, to), 90.0)
+  point_along(tab, track, (from + to) / 2.0)
+  point_along(tab, track, to, down: 90.0)
 }
 
 fn drag(tab: BrowserTab, from: F64, to: F64) {
@@ -23,9 +21,9 @@ fn drag(tab: BrowserTab, from: F64, to: F64) {
 
 // The beats that each match is drawn from and to.
 fn drawn(tab: BrowserTab, target: Str) -> List<Text> {
-  whole = tab.bounding_box(css(track))
+  (left, width) = (tab.bounding_box(track).x, beat_width(tab))
   tab.bounding_boxes(target).map(box => {
-    [box.x, box.x + box.width].map(x => ((x - whole.x) * 32.0 / whole.width).to_fixed(0)).join("..")
+    [box.x, box.x + box.width].map(x => ((x - left) / width).to_fixed(0)).join("..")
   })
 }
 
@@ -46,7 +44,7 @@ test "a scrap is on the tape while it's dragged, and as it was if it's brought b
   pull(tab, 11.0, 15.0)
   expect tab.is_checked("Take 3 is on the tape") and span(tab, "3") == "beats 8 to 23"
   expect helpers.figures(tab)[2..4] == ["Splices", "1"]
-  tab.point_at(css(track), x_of(tab, 11.0), 25.0)
+  point_along(tab, track, 11.0)
   tab.pointer_up()
   expect not tab.is_checked("Take 3 is on the tape") and span(tab, "3") == "beats 4 to 19"
   expect helpers.figures(tab)[2..4] == ["Splices", "0"] and tab.is_disabled("Undo")
@@ -57,7 +55,7 @@ test "dragging an end trims it, and dragging it back restores it" {
   drag(tab, 3.1, 6.0)
   drag(tab, 18.9, 15.2)
   expect span(tab, "3") == "beats 7 to 15"
-  expect drawn(tab, css("{track} .offcuts")) == ["3..19"]
+  expect drawn(tab, css("#track-2 .offcuts")) == ["3..19"]
   drag(tab, 5.9, 0.0)
   expect span(tab, "3") == "beats 4 to 15"
 }
@@ -76,16 +74,16 @@ test "a click only selects" {
 
 test "a finger can trim a scrap by its grip" {
   tab = open_tab("/")
-  tab.finger_down(css(track), x_of(tab, 3.1), 25.0)
-  tab.finger_move(css(track), x_of(tab, 6.0), 25.0)
+  tab.finger_down(track, x_of(tab, 3.1), 25.0)
+  tab.finger_move(track, x_of(tab, 6.0), 25.0)
   tab.finger_up()
   expect span(tab, "3") == "beats 7 to 19" and tab.is_enabled("Undo")
 }
 
 test "an interrupted touch puts the scrap back" {
   tab = open_tab("/")
-  tab.finger_down(css(track), x_of(tab, 8.0), 25.0)
-  tab.finger_move(css(track), x_of(tab, 12.0), 25.0)
+  tab.finger_down(track, x_of(tab, 8.0), 25.0)
+  tab.finger_move(track, x_of(tab, 12.0), 25.0)
   expect span(tab, "3") == "beats 8 to 23"
   tab.cancel_touch()
   expect span(tab, "3") == "beats 4 to 19" and tab.is_disabled("Undo")
@@ -93,11 +91,11 @@ test "an interrupted touch puts the scrap back" {
 
 test "a second finger doesn't end the first one's drag" {
   tab = open_tab("/")
-  tab.finger_down(css(track), x_of(tab, 8.0), 25.0)
-  tab.finger_move(css(track), x_of(tab, 10.0), 25.0)
+  tab.finger_down(track, x_of(tab, 8.0), 25.0)
+  tab.finger_move(track, x_of(tab, 10.0), 25.0)
   tab.finger_down(scrap("4"), 100.0, 20.0, finger: 2)
   tab.finger_up(finger: 2)
-  tab.finger_move(css(track), x_of(tab, 12.0), 25.0)
+  tab.finger_move(track, x_of(tab, 12.0), 25.0)
   tab.finger_up()
   expect span(tab, "3") == "beats 8 to 23" and span(tab, "4") == "beats 12 to 26"
 }
@@ -122,7 +120,7 @@ test "nothing that a finger does on any scrap changes the mouse's drag" {
   tab.finger_move(touched, x, y)
   if each(false, true) { tab.cancel_touch() } else { tab.finger_up() }
   expect span(tab, "3") == "beats 6 to 21"
-  tab.point_at(css(track), x_of(tab, 12.0), 25.0)
+  point_along(tab, track, 12.0)
   tab.pointer_up()
   expect span(tab, "3") == "beats 8 to 23" and span(tab, "5") == "beats 18 to 30"
 }
@@ -131,7 +129,7 @@ test "Escape or Undo in the middle of a drag puts the scrap back" {
   tab = open_tab("/")
   pull(tab, 8.0, 12.0)
   tab.press(each("escape", "ctrl+z"))
-  tab.point_at(css(track), x_of(tab, 14.0), 25.0)
+  point_along(tab, track, 14.0)
   tab.pointer_up()
   expect span(tab, "3") == "beats 4 to 19" and tab.is_disabled("Undo")
 }

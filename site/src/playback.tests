@@ -1,6 +1,6 @@
 import random
 import test_tabs { BrowserTab, css, open_tab, wait }
-import ./helpers { FakeSpeaker, click_times, jingle, sound }
+import ./helpers { FakeSpeaker, click_times, expect_no_gaps, jingle, point_along, sound, track_of }
 import ./puzzle { deal }
 import ./scrap { Scrap }
 
@@ -24,9 +24,9 @@ test "the tape plays the scraps as they lie, mistakes and all, with no gaps in t
     }
 
     expect beat.left == expected and beat.right == expected
-    expect (beat.at - sent[0].at - F64(at * expected.size) / 32_000.0).abs() < 0.00001
   }
 
+  expect_no_gaps()
   expect helpers.marks(tab) == "rrrrrrrrrrcbbbbbbbbbbbbbbb......"
 }
 
@@ -121,8 +121,7 @@ test "a browser with no sound says so" {
 
 test "a click on the tape plays from that beat" {
   tab = open_tab("/")
-  track = css(".tape .track")
-  tab.point_at(track, tab.bounding_box(track).width * 6.7 / 32.0, 30.0)
+  point_along(tab, css(".tape .track"), 6.7)
   tab.pointer_down()
   tab.pointer_up()
   expect Speaker.play.calls[0].args.left == sound(6)
@@ -164,29 +163,20 @@ fn listen_to_take_5() -> BrowserTab {
 fn heard_of_take_5(tab: BrowserTab) -> List<Int> {
   wait(one_beat * 14)
   expect tab.count(css(".running")) == 0
+  expect_no_gaps()
   beats = List.filled_by(13, i => beat_of_take_5(i + 1))
-  sent = Speaker.play.calls.map(call => call.args)
-  for i, beat in sent {
-    expect (beat.at - sent[0].at - F64(i * beat.left.size) / 32_000.0).abs() < 0.00001
-  }
-
-  sent.map(beat => (beats.find(beat.left) else -1) + 1)
+  Speaker.play.calls.map(call => (beats.find(call.args.left) else -1) + 1)
 }
 
 fn counting_to(last: Int) -> List<Int> { List.filled_by(last, i => i + 1) }
-
-fn point_at_beat(tab: BrowserTab, beat: Int) {
-  track = css("#track-4")
-  tab.point_at(track, tab.bounding_box(track).width * (F64(beat) - 0.5) / 32.0, 25.0)
-}
 
 test "Listen goes on with the scrap's next beat when that's dragged" {
   set_time_limit(120s)
   tab = listen_to_take_5()
   beats = each(-5, -12, 2)
-  point_at_beat(tab, 24)
+  point_along(tab, track_of("5"), 23.5)
   tab.pointer_down()
-  point_at_beat(tab, 24 + beats)
+  point_along(tab, track_of("5"), 23.5 + F64(beats))
   tab.pointer_up()
   expect helpers.span(tab, "5") == "beats {18 + beats} to {30 + beats}"
   expect heard_of_take_5(tab) == counting_to(13)
@@ -236,7 +226,7 @@ fn make(tab: BrowserTab, change: Edit, unslid: Scrap, toward: Int) -> Scrap {
     :drag | :canceled_drag => {
       tab.hover(helpers.scrap("5"))
       tab.pointer_down()
-      point_at_beat(tab, toward)
+      point_along(tab, track_of("5"), F64(toward) - 0.5)
       if change == :canceled_drag { tab.press("escape") }
       tab.pointer_up()
     }

@@ -1,8 +1,7 @@
 // Compares the page with a plain model of its history, its selection and its saves. The model moves
 // scraps by the proved rules, so this tests only the code between those and the controls.
-import json
 import test_tabs { BrowserTab, css, open_tab }
-import ./helpers { FakeSpeaker, stored_shelf }
+import ./helpers { FakeSpeaker, store_shelf, stored_shelf }
 import ./hold { Grip, pulled }
 import ./shelf { Work }
 import ./speaker { Speaker }
@@ -86,7 +85,7 @@ fn perform(tab: BrowserTab, step: Step) {
       var theirs = shelf.work_on(:jingle, 1).restore(as_dealt)
       theirs[lane] = theirs[lane].after(:reverse)
       shelf.works[(:jingle, 1)] = Work { places: theirs.map(scrap => scrap.place) }
-      tab.store(:unsent, "shelf", json.encode(shelf))
+      store_shelf(tab, shelf)
     }
     :tab_along(is_back) => for _ in 0..4 {
       tab.press(if is_back { "shift+tab" } else { "tab" })

@@ -1,5 +1,5 @@
 import test_tabs { TabStorageArea, css, open_blank_tab, open_tab, wait }
-import ./helpers { FakeSpeaker, arrange, finish, scrap, span }
+import ./helpers { FakeSpeaker, arrange, finish, jingle, scrap, span }
 import ./speaker { Speaker }
 
 with test_tabs, Speaker = FakeSpeaker {}
@@ -114,7 +114,7 @@ test "each length opens at the song that it was left at, even after a reload" {
   expect tab.is_visible("Song 1")
 }
 
-// The first release saved this, with Single 2 and Extended 3 finished.
+// The first release saved this in :local, with Single 2 and Extended 3 finished.
 const first_release_shelf: [u8] = embed "golden/shelf.json"
 
 test "tapes that were finished in the first release are still the same finished songs" {
@@ -161,9 +161,9 @@ test "new work is saved along with the first release's, whose shelf is left for 
 }
 
 test "song 999 is the last, and another song after it is the first" {
-  tab = open_blank_tab()
-  tab.store(:local, "shelf", `{"numbers": [["jingle", 999]]}`)
-  tab.visit("/")
+  tab = open_tab("/")
+  tab.store(:unsent, "shelf", `{"numbers": [["jingle", 999]]}`)
+  tab.reload()
   expect tab.is_visible("Song 999") and tab.is_disabled("Next song")
   while tab.is_visible("Hint") { tab.click("Hint") }
   tab.click("Another song")

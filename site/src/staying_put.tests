@@ -1,17 +1,9 @@
 // The buttons that are pressed over and over have to stay under the finger.
-import test_tabs { BoundingBox, BrowserTab, css, open_blank_tab }
-import ./helpers { FakeSpeaker, click_times, load_wordiest_song, span, stored_shelf }
+import test_tabs { BoundingBox, BrowserTab, css }
+import ./helpers { FakeSpeaker, click_times, load_wordiest_song, open_window, span, stored_shelf }
 import ./speaker { Speaker }
 
 with test_tabs, Speaker = FakeSpeaker {}
-
-fn open_window(width: Int, height: Int, has_touch_screen: Bool) -> BrowserTab {
-  tab = open_blank_tab()
-  if has_touch_screen { tab.add_touch_screen() }
-  tab.resize(width, height)
-  tab.visit("/")
-  tab
-}
 
 // Presses the point of the window where the target's middle is at first, whatever comes to be
 // there.
@@ -33,7 +25,7 @@ fn press_one_spot(tab: BrowserTab, target: Str, times: Int, is_by_touch: Bool) {
 
 test "on the narrowest phone, ten taps on Slide right slide a scrap ten beats" {
   set_time_limit(120s)
-  tab = open_window(320, 568, true)
+  tab = open_window(320, 568, has_touch_screen: true)
   press_one_spot(tab, "Slide right", 10, true)
   expect span(tab, "1") == "beats 11 to 22"
   expect not stored_shelf(tab).work_on(:jingle, 1).places[0].is_backward
@@ -41,7 +33,7 @@ test "on the narrowest phone, ten taps on Slide right slide a scrap ten beats" {
 
 test "taps on Next song go on past Song 10 and Song 100" {
   set_time_limit(120s)
-  tab = open_window(360, 800, true)
+  tab = open_window(360, 800, has_touch_screen: true)
   press_one_spot(tab, "Next song", 12, true)
   expect tab.is_visible("Song 13")
   press_one_spot(tab, "Next song", 92, true)
@@ -50,7 +42,7 @@ test "taps on Next song go on past Song 10 and Song 100" {
 
 test "clicks on Undo and Redo go on as the Hint button comes and goes" {
   set_time_limit(120s)
-  tab = open_window(1024, 768, false)
+  tab = open_window(1024, 768)
   click_times(tab, "Hint", 6)
   press_one_spot(tab, "Undo", 3, false)
   expect span(tab, "3") == "beats 13 to 28" and not tab.is_checked("Take 5 is on the tape")
@@ -82,7 +74,7 @@ fn expect_buttons_at(tab: BrowserTab, height: Int, expected: [List<BoundingBox>]
 test "in any window, the tools and the song's arrows stay put whatever the page has to say" {
   set_time_limit(120s)
   height = each(568, 1500)
-  tab = open_window(320, height, each(false, true))
+  tab = open_window(320, height, has_touch_screen: each(false, true))
   load_wordiest_song(tab)
   at_first = widths.map(width => buttons_at(tab, width, height))
 
@@ -102,7 +94,7 @@ test "in any window, the tools and the song's arrows stay put whatever the page 
 // A tool scrolls the page to show its scrap, and the card if it finishes the tape.
 test "the tools stay put however far the page is scrolled" {
   set_time_limit(120s)
-  tab = open_window(each(320, 760, 761, 1280), 568, false)
+  tab = open_window(each(320, 760, 761, 1280), 568)
   at_top = tab.bounding_boxes(css(tools))
   tab.scroll_by(css(".chosen"), 0.0, 2000.0)
   expect tab.bounding_box(css("h1")).y < 0.0

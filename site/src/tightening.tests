@@ -1,9 +1,9 @@
 // The hints on a finished tape, as the player meets them.
-import json
 import test_tabs { BrowserTab, css, open_tab, wait }
 import ./helpers {
-  FakeSpeaker, arrange, clearance, click_times, figures, has_star, is_in_sight, open_at_size,
-  shows_on_screen, span, score_sentence, view_of,
+  FakeSpeaker, arrange, beat_width, clearance, click_times, expect_no_gaps, figures, has_star,
+  is_in_sight, open_window, score_sentence, scroll_away, shows_on_screen, span, store_shelf,
+  stored_shelf, view_of,
 }
 import ./level { Level }
 import ./puzzle { deal }
@@ -29,7 +29,7 @@ fn highlighted(tab: BrowserTab) -> Text? {
 }
 
 fn saved_scraps(tab: BrowserTab) -> List<Scrap> {
-  shelf = json.decode<Shelf>(tab.stored(:unsent, "shelf") else panic("hints are saved"))
+  shelf = stored_shelf(tab)
   number = shelf.number_at(shelf.level)
   shelf.work_on(shelf.level, number).restore(deal(shelf.level, number).scraps)
 }
@@ -40,7 +40,7 @@ fn takes_changed(before: [Scrap], after: [Scrap]) -> List<Text> {
 
 test "one hint highlights a stretch and the next recuts it, as a single step for Undo and Redo" {
   set_time_limit(120s)
-  tab = open_at_size("Single", 1280, 800)
+  tab = open_window(1280, 800, level: "Single")
   click_times(tab, "Hint", 10)
   at_par = saved_scraps(tab)
   expect highlighted(tab) is none
@@ -69,7 +69,7 @@ test "one hint highlights a stretch and the next recuts it, as a single step for
 
 test "on a phone, hints lead to Fewest, show each stretch, and leave the selection and the song" {
   set_time_limit(120s)
-  tab = open_at_size("Extended", 390, 800)
+  tab = open_window(390, 800, level: "Extended")
   click_times(tab, "Hint", 14)
   tab.click("Keep a copy")
   var changes = List<List<Text>>()
@@ -102,7 +102,7 @@ test "on a phone, hints lead to Fewest, show each stretch, and leave the selecti
 }
 
 fn open_second(level: Str) -> BrowserTab {
-  tab = open_at_size(level, 1280, 800)
+  tab = open_window(1280, 800, level: level)
   tab.click("Next song")
   tab
 }
@@ -166,11 +166,11 @@ fn save(tab: BrowserTab, level: Level, scraps: [Scrap]) {
   work.record(scraps.map(it => it.place), tape.score(deal(level, 1).song, scraps))
   var shelf = Shelf { level }
   shelf.works[(level, 1)] = work
-  tab.store(:unsent, "shelf", json.encode(shelf))
+  store_shelf(tab, shelf)
 }
 
 fn open_at_par(level: Level, width: Int = 1280, height: Int = 800) -> BrowserTab {
-  tab = open_at_size(level.label, width, height)
+  tab = open_window(width, height, level: level.label)
   save(tab, level, deal(level, 1).answer)
   tab
 }
@@ -250,8 +250,9 @@ test "a tape that's playing goes on with the new cut, whose beats are ticked as 
   expect sent.size == 24
   for i, beat in sent {
     expect beat.left == synth.sound_of(dealt.song, tape.frame_at(dealt.answer, 24 + i))
-    expect (beat.at - sent[0].at - F64(i * beat.left.size) / 32_000.0).abs() < 0.00001
   }
+
+  expect_no_gaps(first_call: 48)
 }
 
 test "neither hint starts the sound, nor stops Compare" {
@@ -269,7 +270,7 @@ test "neither hint starts the sound, nor stops Compare" {
 // Where Single 1's beats 28 to 39 are, whether they're highlighted or not.
 fn room_around_stretch(tab: BrowserTab) -> helpers.Clearance {
   room = clearance(tab, css(".tape .track"))
-  beat = tab.bounding_box(css(".tape .track")).width / 48.0
+  beat = beat_width(tab)
   helpers.Clearance { ..room, left: room.left + 27.0 * beat, right: room.right + 9.0 * beat }
 }
 
@@ -278,8 +279,7 @@ test "each hint moves the view just enough to show the stretch, or its start if 
   (width, direction) = each((260, -1.0), (260, 1.0), (200, -1.0), (200, 1.0))
   tab = open_at_par(:single, width: width, height: 420)
   for _ in 0..2 {
-    tab.scroll_by(css(".tape .margin"), 2000.0 * direction, 0.0)
-    tab.scroll_by(css(".chosen"), 0.0, 2000.0 * direction)
+    scroll_away(tab, direction)
     tab.press_in("Hint", "enter")
     room = room_around_stretch(tab)
     expect (room.left + room.right < 0.0) == (width == 200)

@@ -1,7 +1,5 @@
-import json
 import test_tabs { css, open_tab }
-import ./helpers { click_times, open_at_size, scrap, span, tab_to }
-import ./shelf { Shelf }
+import ./helpers { click_times, open_window, scrap, span, stored_shelf, tab_to }
 
 with test_tabs
 
@@ -47,8 +45,7 @@ test "a scrap's checkbox puts it on the tape and takes it off" {
 
 test "a tool that's reached by Tab works on the scrap that was chosen" {
   set_time_limit(120s)
-  tab = open_tab("/")
-  tab.resize(1280, 800)
+  tab = open_window(1280, 800)
   tab.focus(scrap("1"))
   for _ in 0..3 { tab.press("down") }
   tab_to(tab, "Turn around")
@@ -57,14 +54,13 @@ test "a tool that's reached by Tab works on the scrap that was chosen" {
   for _ in 0..8 { tab.press("enter") }
   expect span(tab, "4") == "beats 4 to 18" and span(tab, "5") == "beats 18 to 30"
 
-  shelf = json.decode<Shelf>(tab.stored(:unsent, "shelf") else panic("moves are saved"))
-  places = shelf.work_on(:jingle, 1).places
+  places = stored_shelf(tab).work_on(:jingle, 1).places
   expect places[3].is_on_tape and not places[3].is_backward
   expect places[4].is_backward and not places[4].is_on_tape
 }
 
 test "no button moves when a hint's sentence comes or goes" {
-  tab = open_at_size("Jingle", each(390, 1280), each(800, 1200))
+  tab = open_window(each(390, 1280), each(800, 1200), level: "Jingle")
   buttons = css(".tools button")
   before = tab.bounding_boxes(buttons)
   tab.click("Hint")
