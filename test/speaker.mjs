@@ -2,7 +2,7 @@
 // Plays the built page through its real speaker, and checks every sample that comes out of each ear.
 //
 // The song's samples come from the WAV file of a finished tape, which doesn't pass through the
-// speaker, and which card.tests compares with the song. helpers.tests describes the scraps.
+// speaker, and which keepsake.tests compares with the song. helpers.tests describes the scraps.
 import assert from "node:assert/strict"
 import { readFile } from "node:fs/promises"
 import { withPage } from "./chromium.mjs"

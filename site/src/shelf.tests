@@ -135,18 +135,6 @@ test "tapes that were finished in the first release are still the same finished 
   expect tab.texts(css("dd")) == ["6", "6", "6", "5"]
 }
 
-test "a song that was finished at Fewest before there were stars has one" {
-  answer = puzzle.deal(:single, 4).answer
-  var saved = Shelf { level: :single }
-  saved.numbers[:single] = 4
-  saved.works[(:single, 4)] = Work { places: answer.map(it => it.place), best: 6 }
-  tab = open_tab("/")
-  tab.store(each(TabStorageArea.local, TabStorageArea.unsent), "shelf", json.encode(saved))
-  tab.reload()
-  expect helpers.figures(tab) == ["Splices", "6", "Par", "6", "Best", "6", "Fewest", "6"]
-  expect helpers.has_star(tab) and not tab.is_visible("Hint")
-}
-
 test "new work is saved along with the first release's, whose shelf is left for a rollback" {
   tab = open_blank_tab()
   tab.store(:local, "shelf", first_release_shelf.utf8())

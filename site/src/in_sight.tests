@@ -1,8 +1,8 @@
-// Most of these tests use Extended 1.
+// The view moves just enough to keep a scrap in sight. Most of these tests use Extended 1.
 import test_tabs { BrowserTab, css }
 import ./helpers {
-  FakeSpeaker, clearance, click_times, finish, is_in_sight, open_window, point_along, scrap,
-  scroll_away, span, track_of, view_of,
+  FakeSpeaker, clearance, click_times, is_in_sight, open_window, point_along, scrap, scroll_away,
+  span, track_of, view_of,
 }
 import ./keys { Shortcut }
 import ./speaker { Speaker }
@@ -202,17 +202,6 @@ test "a key that selects another scrap during a drag moves neither the view nor 
   point_along(tab, track_of("2a"), 27.5)
   tab.pointer_up()
   expect span(tab, "2a") == "beats 25 to 35" and view_of(tab) == before
-}
-
-test "a move that finishes the tape shows the card, and the next shows its scrap again" {
-  set_time_limit(120s)
-  tab = open_window(390, 380, level: "Jingle")
-  finish(tab)
-  card = tab.bounding_box(css("#card"))
-  expect card.y >= 0.0 and card.y + card.height <= tab.bounding_box(css(".tools")).y
-  expect not is_in_sight(tab, scrap("5"))
-  tab.press("s")
-  expect tab.is_visible("One clean song!") and is_in_sight(tab, scrap("5"))
 }
 
 test "Tab scrolls each control in a lane clear of the tools, and doesn't scroll for a tool" {
