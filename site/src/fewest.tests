@@ -12,7 +12,8 @@ fn fewest_in(level: Level, number: Int) -> Int {
 
 expect fewest_in(:single, 10) == 4 and fewest_in(:extended, 56) == 5
 
-// The ticket gave these figures. Each row has how many songs' Fewest is 3, 4 and so on to 9.
+// The owner supplied these figures, so they don't come from the code that they check. Each row has
+// how many songs' Fewest is 3, 4 and so on to 9.
 test "each level has as many songs at each Fewest as it should" {
   set_time_limit(120s)
   (level, songs) = each(

@@ -101,6 +101,14 @@ pub fn point_along(tab: BrowserTab, track: Str, beats: F64, down: F64 = 20.0) {
   tab.point_at(css("main"), box.x + x_of(tab, beats) - whole.x, box.y + down - whole.y)
 }
 
+// Presses in a scrap's lane, and moves along it and then out of it, without letting go.
+pub fn pull(tab: BrowserTab, name: Str, from: F64, to: F64) {
+  point_along(tab, track_of(name), from)
+  tab.pointer_down()
+  point_along(tab, track_of(name), (from + to) / 2.0)
+  point_along(tab, track_of(name), to, down: 90.0)
+}
+
 pub fn span(tab: BrowserTab, name: Str) -> Text {
   tab.attribute(scrap(name), "aria-valuetext") else panic("a scrap says where it is")
 }

@@ -5,7 +5,7 @@ import ./scrap { Place }
 import ./shelf { last_song }
 import ./small_songs { beats_changed, lanes_changed, small_song, splices_in }
 
-// People count beats from 1, as the ticket's cases do.
+// This counts beats from 1, and includes the last, as a hint's sentence does.
 fn beats(first: Int, last: Int) -> Stretch { Stretch { start: first - 1, end: last } }
 
 fn first_stretch(level: Level, number: Int) -> Stretch? {
