@@ -33,7 +33,8 @@ for (const isOffline of [false, true]) {
 function keepCopy(isOffline, afterward) {
   return withPage(process.env.SITE, `(${watch})()`, async (inPage, { mouse, goOffline }) => {
     async function click(name) {
-      const at = await inPage(middleOf, name)
+      await inPage(bringIntoView, name)
+      const at = await inPage(name => page.middleOf(name), name)
       await mouse({ type: "mousePressed", ...at, button: "left", buttons: 1, clickCount: 1 })
       await mouse({ type: "mouseReleased", ...at, button: "left", buttons: 0, clickCount: 1 })
     }
@@ -48,40 +49,23 @@ function keepCopy(isOffline, afterward) {
   })
 }
 
-// Notes when each beat really starts and ends, and keeps downloads off the disk.
+// Notes when each beat really starts and ends.
 function watch() {
-  Object.assign(window, { beats: [], files: [] })
+  window.beats = []
   const start = AudioBufferSourceNode.prototype.start
   AudioBufferSourceNode.prototype.start = function (due) {
     const from = Math.max(due, this.context.currentTime)
     beats.push({ from, to: from + this.buffer.duration, context: this.context })
     start.call(this, due)
   }
-
-  let contents
-  URL.createObjectURL = blob => {
-    contents = blob
-    return "blob:kept"
-  }
-
-  HTMLAnchorElement.prototype.click = function () {
-    files.push(new File([contents], this.download))
-  }
 }
 
-async function middleOf(name) {
-  for (;;) {
-    await new Promise(requestAnimationFrame)
-    const button = [...document.querySelectorAll("button")].find(it => it.textContent === name)
-    if (!button) continue
-    button.scrollIntoView({ block: "nearest", behavior: "instant" })
-    const box = button.getBoundingClientRect()
-    return { x: box.x + box.width / 2, y: box.y + box.height / 2 }
-  }
+function bringIntoView(name) {
+  page.control(name).scrollIntoView({ block: "nearest", behavior: "instant" })
 }
 
 async function untilSent(count) {
-  while (beats.length < count) await new Promise(resolve => setTimeout(resolve, 50))
+  await page.until(() => beats.length >= count)
 }
 
 // This is the worst moment for the page to be busy, just before it makes the next beat.
@@ -92,7 +76,7 @@ async function untilNearlyOutOfSound() {
 
 async function filesWithin(ms) {
   await new Promise(resolve => setTimeout(resolve, ms))
-  const described = files.splice(0).map(async file => {
+  const described = page.downloads.splice(0).map(async file => {
     const digest = new Uint8Array(await crypto.subtle.digest("SHA-256", await file.arrayBuffer()))
     const sha256 = Array.from(digest, byte => byte.toString(16).padStart(2, "0")).join("")
     return { name: file.name, size: file.size, sha256 }

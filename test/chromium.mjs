@@ -9,8 +9,16 @@ import { extname, join } from "node:path"
 const timeLimitMs = 120_000
 const contentTypes = { ".html": "text/html", ".js": "text/javascript", ".css": "text/css" }
 
-// `prelude` is a script to run before the page's own. `work` is given a function that calls a
-// function in the page, with some arguments, and returns its result. It's also given these:
+const scriptIn = file => readFile(new URL(file, import.meta.url), "utf8")
+const pageHelpers = await scriptIn("page.js")
+
+// A prelude that records the page's sound.
+export const recorderScript = await scriptIn("recorder.js")
+
+// `prelude` is a script to run after page.js, and before the page's own. Once the page is there,
+// `work` is given a function that calls a function in the page, with some arguments, and returns its
+// result. It's also given these:
+// - `press` focuses and clicks the control that has a name, once or several times.
 // - `crash` kills the browser and opens the page again.
 // - `mouse` and `touch` send an event as the system would.
 // - `resize` sets the window's size.
@@ -29,8 +37,16 @@ export async function withPage(site, prelude, work) {
     const { sessionId } = await send("Target.attachToTarget", { targetId, flatten: true })
     tab = (method, params) => send(method, params, sessionId)
     await tab("Page.enable")
-    await tab("Page.addScriptToEvaluateOnNewDocument", { source: prelude })
+    for (const source of [pageHelpers, prelude]) {
+      await tab("Page.addScriptToEvaluateOnNewDocument", { source })
+    }
+
     await tab("Page.navigate", { url: `http://127.0.0.1:${server.address().port}/` })
+    await inPage(() => page.until(() => document.querySelector("main") !== null))
+  }
+
+  async function press(name, times = 1) {
+    for (let i = 0; i < times; i++) await inPage(name => page.press(name), name)
   }
 
   async function crash() {
@@ -45,6 +61,7 @@ export async function withPage(site, prelude, work) {
   }
 
   async function visitAnotherTab() {
+    // A hidden page has no frames, so `page.until` wouldn't do.
     const untilFocusIs = has =>
       inPage(async has => {
         while (document.hasFocus() !== has) await new Promise(resolve => setTimeout(resolve, 10))
@@ -64,7 +81,7 @@ export async function withPage(site, prelude, work) {
 
   try {
     await start()
-    await work(inPage, { crash, mouse, touch, resize, goOffline, visitAnotherTab })
+    await work(inPage, { press, crash, mouse, touch, resize, goOffline, visitAnotherTab })
   } finally {
     // Chromium may go before it has answered.
     await Promise.allSettled([send("Browser.close"), closed])

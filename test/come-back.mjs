@@ -4,16 +4,12 @@
 import assert from "node:assert/strict"
 import { withPage } from "./chromium.mjs"
 
-await withPage(process.env.SITE, "", async (inPage, { touch, resize, visitAnotherTab }) => {
-  async function tap(selector) {
-    await touch("touchStart", await inPage(middleOf, selector))
-    await touch("touchEnd")
-  }
-
+await withPage(process.env.SITE, "", async (inPage, { press, touch, resize, visitAnotherTab }) => {
   await resize(390, 800)
-  await tap("#scrap-0")
+  await touch("touchStart", await inPage(() => page.middleOf("Take 1")))
+  await touch("touchEnd")
   await inPage(untilMatch, "#scrap-0:focus")
-  const { x, y } = await inPage(middleOf, "#scrap-2")
+  const { x, y } = await inPage(() => page.middleOf("Take 3"))
   await touch("touchStart", { x, y })
   for (let beats = 1; beats <= 4; beats++) await touch("touchMove", { x: x + 8 * beats, y })
   await touch("touchEnd")
@@ -23,36 +19,22 @@ await withPage(process.env.SITE, "", async (inPage, { touch, resize, visitAnothe
   await visitAnotherTab()
   assert.deepEqual(await inPage(chosen), ["Take 3", "beats 8 to 23"])
 
-  const [one, three] = [await inPage(drawingOf, "#scrap-0"), await inPage(drawingOf, "#scrap-2")]
-  await inPage(turnAround)
-  assert(one === (await inPage(drawingOf, "#scrap-0")), "take 1 should be as it was")
-  assert(three !== (await inPage(drawingOf, "#scrap-2")), "take 3 should have turned")
+  const [one, three] = [await inPage(drawingOf, "Take 1"), await inPage(drawingOf, "Take 3")]
+  await press("Turn around")
+  assert(one === (await inPage(drawingOf, "Take 1")), "take 1 should be as it was")
+  assert(three !== (await inPage(drawingOf, "Take 3")), "take 3 should have turned")
   console.log("ok: coming back to the tab leaves a scrap selected after a drag by touch")
 })
 
-async function middleOf(selector) {
-  while (!document.querySelector(selector)) await new Promise(requestAnimationFrame)
-  await new Promise(requestAnimationFrame)
-  const box = document.querySelector(selector).getBoundingClientRect()
-  return { x: box.x + box.width / 2, y: box.y + box.height / 2 }
-}
-
 async function untilMatch(selector) {
-  while (!document.querySelector(selector)) await new Promise(requestAnimationFrame)
+  await page.until(() => document.querySelector(selector))
 }
 
 async function chosen() {
-  await new Promise(requestAnimationFrame)
-  await new Promise(requestAnimationFrame)
+  await page.frames(2)
   return Array.from(document.querySelector(".chosen").children, it => it.textContent)
 }
 
-async function turnAround() {
-  const tools = [...document.querySelectorAll(".tools button")]
-  tools.find(it => it.textContent === "Turn around").click()
-  await new Promise(requestAnimationFrame)
-}
-
-function drawingOf(selector) {
-  return document.querySelector(`${selector} .waveform`).getAttribute("d")
+function drawingOf(name) {
+  return page.control(name).querySelector(".waveform").getAttribute("d")
 }

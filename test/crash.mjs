@@ -7,8 +7,8 @@ import { withPage } from "./chromium.mjs"
 // Chromium waits at least five seconds before it writes its local storage to the disk.
 const msBeforeCrash = 3000
 
-await withPage(process.env.SITE, "", async (inPage, { crash }) => {
-  await inPage(slideRight, 3)
+await withPage(process.env.SITE, "", async (inPage, { press, crash }) => {
+  await press("Slide right", 3)
   assert(await inPage(comesToLieAt, "beats 4 to 15"), "take 1 should have moved")
   await sleep(msBeforeCrash)
   await crash()
@@ -16,17 +16,6 @@ await withPage(process.env.SITE, "", async (inPage, { crash }) => {
   console.log("ok: moves outlast a browser that's killed")
 })
 
-async function slideRight(times) {
-  while (!document.querySelector("main")) await new Promise(requestAnimationFrame)
-  for (let i = 0; i < times; i++) document.querySelector("[aria-label='Slide right']").click()
-}
-
-async function comesToLieAt(span) {
-  const deadline = Date.now() + 20_000
-  while (document.querySelector("#scrap-0")?.ariaValueText !== span) {
-    if (Date.now() > deadline) return false
-    await new Promise(requestAnimationFrame)
-  }
-
-  return true
+function comesToLieAt(span) {
+  return page.until(() => page.control("Take 1").ariaValueText === span, 20_000)
 }

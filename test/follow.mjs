@@ -2,14 +2,9 @@
 // Follows an Extended in a window with real scroll bars, which a page test doesn't have, and by the
 // real speaker's clock.
 import assert from "node:assert/strict"
-import { readFile } from "node:fs/promises"
-import { withPage } from "./chromium.mjs"
+import { recorderScript, withPage } from "./chromium.mjs"
 
-const prelude = await readFile(new URL("recorder.js", import.meta.url), "utf8")
-
-await withPage(process.env.SITE, prelude, async (inPage, { mouse, resize }) => {
-  const press = name => inPage(name => recorder.press(name), name)
-
+await withPage(process.env.SITE, recorderScript, async (inPage, { press, mouse, resize }) => {
   await resize(390, 800)
   await press("Extended")
   await press("Play tape")
@@ -25,7 +20,7 @@ await withPage(process.env.SITE, prelude, async (inPage, { mouse, resize }) => {
   await mouse({ type: "mousePressed", x, y, button: "left", buttons: 1 })
   await mouse({ type: "mouseMoved", x: x - 200, y, button: "left", buttons: 1 })
   await mouse({ type: "mouseReleased", x: x - 200, y, button: "left", buttons: 0 })
-  await inPage(untilUnscrolled)
+  await inPage(() => page.until(() => document.querySelector(".bench").scrollLeft <= 0))
   assert.deepEqual(await inPage(watch), [{ beat: 61, shows: [1, 31] }])
   console.log("ok: dragging the mat's scroll bar stops it following")
 })
@@ -50,12 +45,7 @@ async function watch() {
 // The mat is scrolled fully right, so its bar's thumb is on the right too.
 async function findScrollBar() {
   window.scrollTo({ top: document.body.scrollHeight, behavior: "instant" })
-  await new Promise(requestAnimationFrame)
-  await new Promise(requestAnimationFrame)
+  await page.frames(2)
   const bench = document.querySelector(".bench").getBoundingClientRect()
   return { x: bench.right - 100, y: bench.bottom - 7 }
-}
-
-async function untilUnscrolled() {
-  while (document.querySelector(".bench").scrollLeft > 0) await new Promise(requestAnimationFrame)
 }

@@ -18,15 +18,12 @@ await withPage(process.env.SITE, "", async (inPage, { mouse }) => {
 })
 
 async function measureTakeOne() {
-  while (!document.querySelector("main")) await new Promise(requestAnimationFrame)
-  const scrap = document.querySelector("#scrap-0")
+  const scrap = page.control("Take 1")
   scrap.scrollIntoView({ block: "start", behavior: "instant" })
-  const box = scrap.getBoundingClientRect()
-  return { x: box.x + box.width / 2, y: box.y + box.height / 2, beatWidth: box.width / 12 }
+  return { ...(await page.middleOf("Take 1")), beatWidth: scrap.getBoundingClientRect().width / 12 }
 }
 
 async function spanOfTakeOne() {
-  await new Promise(requestAnimationFrame)
-  await new Promise(requestAnimationFrame)
-  return document.querySelector("#scrap-0").ariaValueText
+  await page.frames(2)
+  return page.control("Take 1").ariaValueText
 }

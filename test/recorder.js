@@ -36,13 +36,6 @@
 
   window.clearTimeout = id => timers.delete(id)
 
-  // A download is kept here, and isn't written to the disk.
-  const download = Promise.withResolvers()
-  URL.createObjectURL = file => {
-    download.resolve(file)
-    return "blob:kept"
-  }
-
   async function step() {
     if (!isAwake) throw new Error("the page didn't wake its AudioContext")
     rendered += samplesPerStep
@@ -59,7 +52,7 @@
       if (timer.dueMs <= clockMs && timers.delete(id)) timer.run()
     }
 
-    await settle()
+    await page.settle()
   }
 
   function carryOn() {
@@ -67,25 +60,7 @@
     else rendering = context.startRendering()
   }
 
-  // Lets the page finish what it's doing.
-  const settle = () => scheduler.postTask(() => {}, { priority: "background" })
-
-  const nextFrame = () => new Promise(requestAnimationFrame)
-
   window.recorder = {
-    // Focuses and clicks the control that has this name.
-    async press(name) {
-      while (!document.querySelector("main")) await nextFrame()
-      const control = [...document.querySelectorAll("button, [role=slider]")].find(
-        it => (it.ariaLabel ?? it.textContent.trim()) === name,
-      )
-      if (!control) throw new Error(`nothing is named ${name}`)
-      control.focus()
-      control.click()
-      await nextFrame()
-      await settle()
-    },
-
     // Lets time pass, and says which samples of the recording that covered. A page that's busy
     // runs no timers until the end.
     async listen(seconds, isBusy) {
@@ -112,7 +87,8 @@
       return { sampleRate: sound.sampleRate, ears: await Promise.all(ears.map(base64)) }
     },
 
-    downloaded: () => download.promise.then(base64),
+    // Waits for the first download, and gives it in base64.
+    downloaded: () => page.until(() => page.downloads[0]).then(base64),
   }
 
   function base64(blob) {

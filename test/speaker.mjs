@@ -4,8 +4,7 @@
 // The song's samples come from the WAV file of a finished tape, which doesn't pass through the
 // speaker, and which keepsake.tests compares with the song. helpers.tests describes the scraps.
 import assert from "node:assert/strict"
-import { readFile } from "node:fs/promises"
-import { withPage } from "./chromium.mjs"
+import { recorderScript, withPage } from "./chromium.mjs"
 
 const sampleRate = 32_000
 const songBeats = 32
@@ -16,14 +15,8 @@ const pause = sampleRate / 10
 // The WAV file has only 16 bits.
 const tolerance = 1 / 32_767
 
-const prelude = await readFile(new URL("recorder.js", import.meta.url), "utf8")
-
-await withPage(process.env.SITE, prelude, async inPage => {
+await withPage(process.env.SITE, recorderScript, async (inPage, { press }) => {
   const passages = []
-
-  async function press(name, times = 1) {
-    for (let i = 0; i < times; i++) await inPage(name => recorder.press(name), name)
-  }
 
   // After the delay, each ear should get these samples, and then silence for the rest of the time.
   async function hear(title, seconds, { left, right = left, delay = pause, fadesFirst, isBusy }) {
