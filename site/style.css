@@ -5,6 +5,8 @@
 :root {
   --paper: #f7ecd4;
   --ink: #2a1a12;
+  --ballpoint: #22357f;
+  --amber: #f4b04f;
   --mat: #193730;
   --good: #7fe0a0;
   --bad: #ff8573;
@@ -18,7 +20,9 @@ body {
   background: radial-gradient(1100px 520px at 50% 0, #4d321f, #0000) no-repeat #1a130f;
 }
 
-/* This keeps whatever Tab reaches clear of the tools, and leaves the page still for a tool itself. */
+/* This keeps whatever Tab reaches clear of the tools, and leaves the page still for a tool itself.
+   It's the height of .tools on a phone while a hint is showing, which is up to 180px, and 10px to spare.
+   With a touch screen under 360px wide they're taller than this, which README.md gives as a limit. */
 main :not(.tools, .tools *) { scroll-margin-bottom: 190px }
 
 main {
@@ -38,7 +42,7 @@ main {
   main { --below-tools: 0px }
 }
 
-.take-1 { --take: #f4b04f }
+.take-1 { --take: var(--amber) }
 .take-2 { --take: #f28a76 }
 .take-3 { --take: #7cc9e6 }
 .take-4 { --take: #c6d96c }

@@ -16,7 +16,7 @@ h1 {
   letter-spacing: -0.02em;
 }
 
-h1 span { color: #f4b04f }
+h1 span { color: var(--amber) }
 
 @media (max-width: 960px) {
   .top { grid-template-columns: minmax(0, 1fr) minmax(130px, 36%) }

@@ -24,9 +24,16 @@
 .tape .margin { box-shadow: 0 -8px var(--mat), 0 6px var(--mat) }
 .tape button { width: 100%; height: 48px; padding-inline: 4px; font-weight: 700 }
 .tape button :global(svg) { fill: currentColor }
-.tape .track { display: grid; place-items: center end; cursor: pointer }
 .blank { margin-right: 18px; color: #7f978d; font: italic 1.3rem var(--font-hand) }
-.tape .track { background: #0b1512; box-shadow: 0 0 0 3px #0b1512, 0 0 0 4px #ffffff30 }
+
+.tape .track {
+  display: grid;
+  place-items: center end;
+  background: #0b1512;
+  box-shadow: 0 0 0 3px #0b1512, 0 0 0 4px #ffffff30;
+  cursor: pointer;
+}
+
 .finished .track { box-shadow: 0 0 0 3px #ffe9a6, 0 0 30px #ffc94d; transition: box-shadow 0.6s }
 
 /* A piece of splicing tape, across the cut. */
@@ -41,19 +48,23 @@
 }
 
 /* The highlight is a frame around its stretch. It lies under the splices, and stands out beyond their
-   ends so that it shows even on a single beat between two of them. */
+   ends so that it shows even on a single beat between two of them. --above and --below are how far it
+   reaches from the tape, scissors and all. They come from viewport.stet, which scrolls to show it. */
 .stretch {
+  --frame-above: 10px;
+  --frame-thickness: 7px;
   position: absolute;
-  inset-block: -10px -8px;
+  inset-block: calc(-1 * var(--frame-above)) calc(-1 * var(--below));
   border: solid;
-  border-width: 7px 3px;
+  border-width: var(--frame-thickness) 3px;
   border-image: repeating-linear-gradient(-45deg, #fff 0 4px, #000 4px 7px) 7 3;
   pointer-events: none;
 }
 
+/* The scissors are placed from the inside of the frame. */
 .stretch :global(svg) {
   position: absolute;
-  bottom: calc(100% + 2px);
+  top: calc(var(--frame-above) - var(--frame-thickness) - var(--above));
   left: min(50%, 6px);
   width: 18px;
   height: 18px;

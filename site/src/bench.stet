@@ -9,6 +9,7 @@ import ./song { beats_per_bar }
 import ./synth
 import ./tape { Verdict }
 import ./strip { Strip, percent }
+import ./viewport
 
 pub view Bench() {
   <section class="bench" aria-label="Cutting mat" on.scroll={following.stop_if_scrolled()}>
@@ -69,6 +70,8 @@ view Tape() {
           aria-label="{stretch.name()}: marked for a recut"
           style.left="{percent(stretch.start)}%"
           style.width="{percent(stretch.length())}%"
+          style.--above="{viewport.highlight_above}px"
+          style.--below="{viewport.highlight_below}px"
         >
           <Icon name={icons.scissors}/>
         </div>

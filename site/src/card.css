@@ -2,8 +2,6 @@
   display: grid;
   grid-template-rows: auto 1fr auto;
   gap: 8px;
-  /* There's room for the longest message, so that the mat doesn't jump as it changes. */
-  min-height: 204px;
   padding: 10px 16px 12px;
   border-top: 7px solid #c8321f;
   border-radius: 4px;
@@ -22,7 +20,7 @@ dl > div { display: block }
 dt { color: #6b5540; font-size: 0.7rem; letter-spacing: 0.08em; text-transform: uppercase; white-space: nowrap }
 dd { margin: 0; font: 800 1.3rem/1.2 var(--font-heading); white-space: nowrap }
 
-p { margin: 0; color: #22357f; font: italic 1.05rem/1.25 var(--font-hand) }
+p { margin: 0; color: var(--ballpoint); font: italic 1.05rem/1.25 var(--font-hand) }
 p b { display: block; font-size: 1.5rem }
 
 button { border: 1px solid var(--ink); background: none; color: var(--ink) }
@@ -35,13 +33,8 @@ button:hover { background: var(--ink); color: var(--paper) }
   dt { letter-spacing: 0; text-transform: none }
 }
 
-/* Here the card's buttons can take two lines. */
-@media (960px < width < 1024px) {
-  .inlay { min-height: 248px }
-}
-
 @media (max-width: 960px) {
-  .inlay { grid-column: 1 / -1; min-height: 192px }
+  .inlay { grid-column: 1 / -1 }
   p { font-size: 0.95rem }
   p b { font-size: 1.15rem }
 }
@@ -51,7 +44,6 @@ button:hover { background: var(--ink); color: var(--paper) }
   .inlay {
     grid-template: auto 1fr / minmax(0, 1fr) auto;
     gap: 4px 0;
-    min-height: 128px;
     padding: 4px 10px 6px;
     border-top-width: 5px;
   }
@@ -63,6 +55,16 @@ button:hover { background: var(--ink); color: var(--paper) }
   .row { display: grid; gap: 4px; margin-left: 8px }
 }
 
-@media (width < 360px) {
-  .inlay { min-height: 134px }
-}
+/* The card keeps room for its longest words, so that the mat doesn't jump as they change. Beside each
+   height is the most that those words were measured to need. When they change, set these heights to 0,
+   and run this for some widths in each range, with and without a touch screen:
+
+     stet eval site/src/helpers.tests 'tab = open_window(320, 800, has_touch_screen: true); load_wordiest_song(tab); tab.bounding_box(css("#card")).height'
+
+   Over 960px the card is beside .intro, so skip any window in which that's the taller. The test of every
+   width in staying_put.tests fails if the mat still jumps, and phone.tests if it's pushed too far down. */
+.inlay { min-height: 204px } /* 191px at 1200 without touch */
+@media (960px < width < 1024px) { .inlay { min-height: 248px } } /* 246px at 961 without touch */
+@media (max-width: 960px) { .inlay { min-height: 192px } } /* 171px at 601 with touch */
+@media (max-width: 600px) { .inlay { min-height: 128px } } /* 118px at 360 with touch */
+@media (width < 360px) { .inlay { min-height: 134px } } /* 133px at 320 */

@@ -10,7 +10,7 @@
 .spool { fill: #5d3319; stroke: #2a1508; transition: r 0.5s linear }
 
 text { fill: var(--ink); text-anchor: middle }
-.title { fill: #22357f; font: italic 700 24px var(--font-hand) }
+.title { fill: var(--ballpoint); font: italic 700 24px var(--font-hand) }
 .band { font-size: 10px; letter-spacing: 0.14em; text-transform: uppercase }
 .side { font: 800 22px var(--font-heading) }
 

@@ -9,7 +9,16 @@
 
 .scrap, .offcuts { position: absolute; inset-block: 5px }
 .offcuts { opacity: 0.17 }
-.scrap { box-shadow: 0 3px 6px #0008; cursor: grab; touch-action: pan-y }
+
+/* Each kept beat has a column, for .covered to lie in. */
+.scrap {
+  display: grid;
+  grid-template-columns: repeat(var(--kept), 1fr);
+  box-shadow: 0 3px 6px #0008;
+  cursor: grab;
+  touch-action: pan-y;
+}
+
 .scrap:active { cursor: grabbing }
 .selected .track { background-color: #ffffff0e }
 .selected .scrap { outline: 2px solid var(--paper); outline-offset: 1px }
@@ -19,12 +28,18 @@
 .off .scrap :global(.strip) { filter: saturate(0.6) brightness(0.68) }
 
 /* The beats that lie under another scrap are in its shadow. */
-.scrap { display: grid; grid-template-columns: repeat(var(--kept), 1fr) }
 .covered { z-index: 1; background: linear-gradient(#0008, #0003) }
 
 /* A grip reaches outside its scrap, so that even a single beat can be taken by an end. */
-.grip { --outside: 8px; position: absolute; z-index: 2; inset-block: 0; cursor: ew-resize }
-.grip { width: calc(var(--outside) + min(12px, 25%)) }
+.grip {
+  --outside: 8px;
+  position: absolute;
+  z-index: 2;
+  inset-block: 0;
+  width: calc(var(--outside) + min(12px, 25%));
+  cursor: ew-resize;
+}
+
 .grip.first { left: calc(-1 * var(--outside)) }
 .grip.last { right: calc(-1 * var(--outside)); scale: -1 1 }
 

@@ -41,7 +41,7 @@ span.ask { visibility: hidden }
   padding-inline: 10px;
   border-radius: 6px;
   background: var(--paper);
-  color: #22357f;
+  color: var(--ballpoint);
   font: italic min(1rem, 4vw)/var(--hint-height) var(--font-hand);
 }
 

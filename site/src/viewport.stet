@@ -4,10 +4,9 @@ import ./hold { Grip }
 import ./recut { Stretch }
 import ./sight { Extent, jump_for, parts_per_pixel, scroll_for }
 
-// How many pixels a stretch's highlight reaches above and below the tape. bench.css draws it to
-// match.
-const highlight_above = 23.0
-const highlight_below = 8.0
+// How many pixels a stretch's highlight reaches above and below the tape. It's drawn by these too.
+pub const highlight_above = 23.0
+pub const highlight_below = 8.0
 
 // `grip` is the part of the scrap that's being moved.
 pub action show(lane: Int, grip: Grip) {
