@@ -17,7 +17,11 @@ pub helper saved_shelf(on.outside_change) {
     on.outside_change: on.outside_change(),
   )
 
-  pub live shelf = @slot.value
+  pub fn last_level() -> Level { @slot.value.level }
+
+  pub fn number_at(level: Level) -> SongNumber { @slot.value.number_at(level) }
+
+  pub fn work_on(level: Level, number: SongNumber) -> Work { @slot.value.work_on(level, number) }
 
   pub fn record_open_song(level: Level, number: SongNumber) {
     @slot.change(it => {

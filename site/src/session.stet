@@ -12,9 +12,9 @@ import ./tape
 
 live saved = saved_shelf(on.outside_change: load_work())
 
-pub var level = @saved.shelf.level
+pub var level = @saved.last_level()
 pub var number = number_at(@level)
-pub live work = @saved.shelf.work_on(@level, @number)
+pub live work = @saved.work_on(@level, @number)
 
 pub live puzzle = deal(@level, @number)
 pub live song = @puzzle.song
@@ -57,7 +57,7 @@ pub fn apply(change: Change) {
 
 pub fn count_hint() { @saved.count_hint(@level, @number) }
 
-pub fn number_at(chosen: Level) -> SongNumber { @saved.shelf.number_at(chosen) }
+pub fn number_at(chosen: Level) -> SongNumber { @saved.number_at(chosen) }
 
 // This is one part of opening a song, which browsing.stet does.
 pub fn load_song(new_level: Level, new_number: SongNumber) {
