@@ -20,6 +20,28 @@ test "the finished tape plays by itself from beginning to end, and is exactly th
   expect tab.texts(css("dd")) == ["3", "3", "3", "3"] and helpers.marks(tab) == "r".repeat(32)
 }
 
+test "the moves in README.md finish Jingle 1" {
+  set_time_limit(120s)
+  tab = open_tab("/")
+  tab.click(helpers.scrap("4"))
+  tab.click("Turn around")
+  click_times(tab, "Slide left", 8)
+  click_times(tab, "Trim start right", 3)
+  expect tab.texts(css(".chosen > *")) == ["Take 4", "beats 7 to 18"]
+
+  tab.click(helpers.scrap("3"))
+  click_times(tab, "Slide right", 9)
+  click_times(tab, "Trim start right", 2)
+  expect tab.texts(css(".chosen > *")) == ["Take 3", "beats 15 to 28"]
+
+  tab.click(helpers.scrap("5"))
+  tab.click("Turn around")
+  click_times(tab, "Slide right", 2)
+  click_times(tab, "Trim start right", 3)
+  expect helpers.score_sentence(tab).starts_with("It took 3 splices, right on par")
+  expect tab.is_visible("Stop") and not tab.is_checked("Take 2 is on the tape")
+}
+
 test "the tape starts by itself only on a move that finishes it" {
   tab = open_tab("/")
   finish(tab)
