@@ -1,5 +1,5 @@
 import test_tabs { css, open_tab, wait }
-import ./helpers { FakeSpeaker, arrange, jingle, scrap, span }
+import ./helpers { FakeSpeaker, arrange, scrap, span }
 import ./speaker { Speaker }
 
 with test_tabs, Speaker = FakeSpeaker {}

@@ -1,9 +1,7 @@
 // When a song has a star and shows its Fewest, and where the star goes.
 import json
 import test_tabs { TabStorageArea, css, open_tab }
-import ./helpers {
-  FakeSpeaker, click_times, figures, has_star, jingle, open_window, score_sentence,
-}
+import ./helpers { FakeSpeaker, click_times, figures, has_star, open_window, score_sentence }
 import ./puzzle
 import ./shelf { Shelf, Work }
 import ./speaker { Speaker }
